@@ -1,5 +1,5 @@
 // The record of one detail: who witnessed it, and everywhere that it has gone since.
-import ./cast { Holder, is_exposed }
+import ./cast { Holder, Relative, is_exposed }
 
 // The past is counted in years, and the time since the claimants came home in episodes.
 pub type When = year(Int) | episode(Int)
@@ -40,10 +40,15 @@ pub fn Trail.can_pass(self, from: Holder, to: Holder) -> Bool {
 }
 
 pub fn Trail.pass(edit self, from: Holder, to: Holder, when: When) {
-  require @can_pass(from, to)
+  proved require @can_pass(from, to)
   claim @passages == old @passages + [Passage { from, to, when }]
 
   @passages.push(Passage { from, to, when })
+}
+
+// Hearing it from a claimant doesn't count, since that is the very thing to be checked.
+pub fn Trail.can_check(self, relative: Relative) -> Bool {
+  @passages.any(passage => passage.to == :relative(relative) and passage.when is :year(_))
 }
 
 // Lists the ways that a stranger could have learned the detail, oldest first.

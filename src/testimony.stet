@@ -1,0 +1,130 @@
+// What happens when a claimant offers a detail aloud, and how each relative judges it.
+import ./cast { Holder, Outsider, Relative, Scene, is_exposed }
+import ./trail { Trail }
+
+pub type Verdict = cannot_check | heard_before(Scene) | doubtful(ways: List<Holder>) | certain
+
+pub table points_for(way_count: Size) -> Int {
+  0    => 5
+  1    => 3
+  2    => 2
+  3    => 1
+  else => 0
+}
+
+pub proof fn fewer_ways_are_worth_more(fewer: Size, more: Size) {
+  require fewer < more
+
+  claim points_for(fewer) >= points_for(more) >= 0
+  claim points_for(0) > points_for(more)
+}
+
+pub fn Verdict.points(self) -> Int {
+  match self {
+    :cannot_check | :heard_before(_) => 0
+    :doubtful(ways) => points_for(ways.size)
+    :certain => points_for(0)
+  }
+}
+
+pub data Hearing { scene: Scene, listener: Relative, verdict: Verdict }
+
+// One detail's trail, and every time that it has been put to a relative.
+pub type Testimony { pub readonly trail: Trail, pub readonly hearings: List<Hearing> = [] }
+  // It has only ever moved relatives who could check it.
+  claim every hearing in @hearings {
+    if hearing.verdict.points() != 0 { @trail.can_check(hearing.listener) }
+  }
+  // It has never moved a relative who had already heard it from either claimant.
+  claim every i in 0..@hearings.size {
+    every j in 0..i {
+      if @hearings[j].listener == @hearings[i].listener { @hearings[i].verdict.points() == 0 }
+    }
+  }
+  // Whoever has said it had received it.
+  claim every hearing in @hearings { @trail.has_reached(:claimant(hearing.scene.speaker)) }
+  // It has never made anyone certain of the rival.
+  claim every hearing in @hearings {
+    if hearing.verdict is :certain { hearing.scene.speaker == :you }
+  }
+
+pub fn Testimony.new(trail: Trail) -> Testimony { Testimony { trail } }
+
+// Returns what this relative would make of the detail if it were said now.
+pub fn Testimony.verdict(self, listener: Relative) -> Verdict {
+  claim (result is :cannot_check) == not @trail.can_check(listener)
+  claim (result is :heard_before(_))
+    == (@trail.can_check(listener) and @hearings.any(hearing => hearing.listener == listener))
+
+  // A doubt names at least one way, all of them real, none twice and none left out.
+  claim if result is :doubtful(ways) {
+    ways.size > 0
+      and ways == @trail.ways()
+      and every way in ways { is_exposed(way) and @trail.has_reached(way) }
+  }
+
+  // Nobody is certain of something that a stranger could have learned.
+  claim if result is :certain {
+    every passage in @trail.passages { not is_exposed(passage.to) }
+  }
+
+  if not @trail.can_check(listener) { return :cannot_check }
+  if @hearings.first_where(hearing => hearing.listener == listener) is some(earlier) {
+    return :heard_before(earlier.scene)
+  }
+
+  ways = @trail.ways()
+  if ways.is_empty() { :certain } else { :doubtful(ways) }
+}
+
+// The scene's speaker says the detail aloud. Returns how each listener took it.
+pub fn Testimony.say(
+  edit self,
+  scene: Scene,
+  listeners: [Relative],
+  bystander: Outsider?,
+) -> List<Hearing> {
+  proved require @trail.has_reached(:claimant(scene.speaker))
+  proved require every i in 0..listeners.size {
+    every j in 0..i { listeners[i] != listeners[j] }
+  }
+
+  claim result
+    == listeners.map(listener => Hearing { scene, listener, verdict: (old self).verdict(listener) })
+  claim @hearings == old @hearings + result
+
+  // From now on it's out, and nobody has become able to check it by hearing it.
+  claim @trail.has_reached(:scene(scene))
+  claim every relative: Relative {
+    @trail.can_check(relative) == (old @trail).can_check(relative)
+  }
+
+  // Everyone judges first, so that these words don't count as a way against themselves.
+  heard = listeners.map(listener => Hearing { scene, listener, verdict: @verdict(listener) })
+  @hearings.extend(heard)
+
+  @trail.pass(:claimant(scene.speaker), :scene(scene), :episode(scene.episode))
+  for listener in listeners {
+    @trail.pass(:scene(scene), :relative(listener), :episode(scene.episode))
+  }
+
+  if bystander is some(outsider) {
+    @trail.pass(:scene(scene), :outsider(outsider), :episode(scene.episode))
+  }
+
+  heard
+}
+
+// Someone who was at the scene repeats the detail to the rival.
+pub fn Testimony.leak(edit self, scene: Scene, informer: Holder) {
+  proved require @trail.passages.any(
+    passage => passage.from == :scene(scene) and passage.to == informer
+  )
+  proved require informer != :event
+  claim @hearings == old @hearings
+  claim every relative: Relative {
+    @trail.can_check(relative) == (old @trail).can_check(relative)
+  }
+
+  @trail.pass(informer, :claimant(:rival), :episode(scene.episode))
+}
