@@ -1,0 +1,133 @@
+// The season: who is where in each episode, what gets said, and whom the family believes.
+import random { Rng }
+import ./cast { Claimant, Outsider, Relative, Room, Scene }
+import ./past { Memory }
+import ./testimony { Hearing, Verdict }
+
+pub const last_episode = 10
+pub const trust_needed = 7
+
+const pair_percent = 35
+const bystander_percent = 35
+
+// Whatever is said to one relative here, everyone here hears.
+pub data Gathering { room: Room, relatives: List<Relative>, bystander: Outsider? }
+  where every i in 0..relatives.size {
+    every j in 0..i { relatives[i] != relatives[j] }
+  }
+
+// Trust goes up with what the player says, and down with what the rival says.
+pub data Standing { trust: Int = 0, has_heard_secret: Bool = false }
+
+pub fn Standing.is_convinced(self) -> Bool { @trust >= trust_needed and @has_heard_secret }
+
+// A memory is named by its position in the game's list.
+pub type Move = tell(listener: Relative, memory: Int) | wait
+
+pub data Reaction { listener: Relative, verdict: Verdict, standing: Standing }
+pub data Conversation { memory: Int, gathering: Gathering, reactions: List<Reaction> }
+pub data Episode { yours: Conversation? }
+
+pub type AlreadyConvinced { pub relative: Relative }
+
+pub type Ending = embraced | divided | cast_out
+
+pub type Game {
+  pub readonly memories: List<Memory>,
+  pub readonly episode: Int = 1,
+  pub readonly gatherings: List<Gathering> = [],
+  rng: Rng,
+}
+
+pub fn Game.new(seed: u32) -> Game {
+  var rng = random.new(seed)
+  memories = past.generate(edit rng)
+  var game = Game { memories, rng }
+  game.gather()
+  game
+}
+
+pub fn Game.standing(self, relative: Relative) -> Standing {
+  var standing = Standing {}
+  for memory in @memories {
+    for hearing in memory.testimony.hearings {
+      if hearing.listener != relative { continue }
+      match hearing.scene.speaker {
+        :you => standing.trust += hearing.verdict.points()
+        :rival => standing.trust -= hearing.verdict.points()
+      }
+
+      if hearing.verdict is :certain { standing.has_heard_secret = true }
+    }
+  }
+
+  standing
+}
+
+pub fn Game.is_convinced(self, relative: Relative) -> Bool { @standing(relative).is_convinced() }
+
+// Returns none while the season is still running.
+pub fn Game.ending(self) -> Ending? {
+  convinced = Relative.all.count(relative => @is_convinced(relative))
+  if convinced == Relative.all.size { return :embraced }
+  if @episode <= last_episode { return none }
+  if convinced * 2 > Relative.all.size { :divided } else { :cast_out }
+}
+
+// Plays one episode.
+pub fn Game.play(edit self, move: Move) -> Episode {
+  require @ending() is none
+  require if move is :tell(_, memory) { 0 <= memory < @memories.size }
+
+  // A move that's refused costs nothing.
+  claim if fails { identical(self, old self) }
+
+  yours: Conversation? = match move {
+    :tell(listener, memory) => {
+      gathering = @gatherings.first_where(each => each.relatives.has(listener))
+        else fail AlreadyConvinced { relative: listener }
+      @converse(:you, memory, gathering)
+    }
+    :wait => none
+  }
+
+  @episode += 1
+  @gather()
+  Episode { yours }
+}
+
+fn Game.converse(edit self, speaker: Claimant, memory: Int, gathering: Gathering) -> Conversation {
+  proved require 0 <= memory < @memories.size
+  proved require @memories[memory].testimony.trail.has_reached(:claimant(speaker))
+
+  scene = Scene { episode: @episode, speaker, room: gathering.room }
+  hearings = @memories[memory].testimony.say(scene, gathering.relatives, gathering.bystander)
+  reactions = hearings.map(hearing => Reaction {
+    listener: hearing.listener,
+    verdict: hearing.verdict,
+    standing: @standing(hearing.listener),
+  })
+
+  Conversation { memory, gathering, reactions }
+}
+
+// Scatters the relatives around the house. Those who are convinced have nothing more to hear.
+fn Game.gather(edit self) {
+  var waiting = Relative.all.filter(relative => not @is_convinced(relative))
+  var rooms = copy Room.all[..], outsiders = copy Outsider.all[..]
+  @rng.shuffle(edit waiting)
+  @rng.shuffle(edit rooms)
+  @rng.shuffle(edit outsiders)
+
+  @gatherings.clear()
+  while waiting.pop() is some(first) {
+    var relatives: List<Relative> = [first]
+    if @rng.below(100) < pair_percent and waiting.pop() is some(second) { relatives.push(second) }
+    relatives.sort_by(relative => Int(relative))
+    room = rooms.pop() else panic("there are more rooms than relatives")
+    bystander = if @rng.below(100) < bystander_percent { outsiders.pop() } else { none }
+    @gatherings.push(Gathering { room, relatives, bystander })
+  }
+
+  @gatherings.sort_by(gathering => Int(gathering.relatives[0]))
+}

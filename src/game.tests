@@ -1,0 +1,78 @@
+import ./cast { Holder }
+import ./testimony { Testimony }
+import ./trail { Trail }
+
+// Everyone witnessed this memory, and Blanche passed it to each of these.
+fn memory_passed_to(holders: [Holder]) -> Memory {
+  var record = Trail.new(1960)
+  for relative in Relative.all { record.pass(:event, :relative(relative), :year(1960)) }
+  for holder in holders { record.pass(:relative(:blanche), holder, :year(1970)) }
+  event = past.Event {
+    title: "A party",
+    year: 1960,
+    relatives: copy Relative.all[..],
+    outsider: none,
+  }
+
+  Memory { event, words: "It rained.", testimony: Testimony.new(record) }
+}
+
+fn secret() -> Memory { memory_passed_to([]) }
+
+fn written_down() -> Memory { memory_passed_to([:papers(:blanche)]) }
+
+fn game_with(memories: [Memory]) -> Game {
+  var game = Game { memories: copy memories, rng: random.new(1) }
+  game.gather()
+  game
+}
+
+// Tells a memory in an episode in which only these relatives are about, all in one room.
+fn Game.tell_only(edit self, relatives: [Relative], memory: Int) -> Episode {
+  @gatherings = [Gathering { room: :library, relatives: copy relatives, bystander: none }]
+  @play(:tell(relatives[0], memory))
+}
+
+test "one secret isn't enough, however often it's told" {
+  var game = game_with([secret()])
+  for _ in 0..3 { _ = game.tell_only([:augusta], 0) }
+  expect game.standing(:augusta) == Standing { trust: 5, has_heard_secret: true }
+  expect not game.is_convinced(:augusta)
+}
+
+test "trust isn't enough without a secret" {
+  var game = game_with([written_down(), written_down(), written_down(), secret()])
+  for memory in 0..3 { _ = game.tell_only([:augusta], memory) }
+  expect game.standing(:augusta).trust == 9 and not game.is_convinced(:augusta)
+  _ = game.tell_only([:augusta], 3)
+  expect game.is_convinced(:augusta)
+}
+
+test "a convinced relative leaves the stage, and asking for them costs nothing" {
+  var game = game_with([secret(), memory_passed_to([:papers(:blanche), :outsider(:doctor)])])
+  for memory in 0..2 { _ = game.tell_only([:augusta], memory) }
+  expect game.standing(:augusta).trust == 7
+  expect game.play(:tell(:augusta, 0)) fails AlreadyConvinced { relative: :augusta }
+  expect game.episode == 3
+}
+
+test "the ending depends on how many are convinced" {
+  convinced = each(1..=5)
+  var game = game_with([secret(), secret()])
+  for memory in 0..2 { _ = game.tell_only(Relative.all[..convinced], memory) }
+  while game.ending() is none { _ = game.play(:wait) }
+
+  endings: List<Ending> = [:cast_out, :cast_out, :divided, :divided, :embraced]
+  expect game.ending() == endings[convinced - 1]
+  expect game.episode == if convinced == 5 { 3 } else { 11 }
+}
+
+test "each episode puts everyone in one place" (seed: u32) {
+  var game = Game.new(seed)
+  while game.ending() is none {
+    present = game.gatherings.flat_map(gathering => gathering.relatives)
+    expect present.sorted_by(relative => Int(relative)) == Relative.all
+    expect Set.of(game.gatherings.map(gathering => gathering.room)).size == game.gatherings.size
+    _ = game.play(:wait)
+  }
+}
