@@ -51,3 +51,17 @@ pub table is_exposed(holder: Holder) -> Bool {
   :event or :claimant(_) or :relative(_)               => false
   :outsider(_) or :papers(_) or :press(_) or :scene(_) => true
 }
+
+// Whatever is said to one relative here, everyone here hears.
+pub data Gathering { room: Room, relatives: List<Relative>, bystander: Outsider? }
+  where every i in 0..relatives.size {
+    every j in 0..i { relatives[i] != relatives[j] }
+  }
+
+pub fn Gathering.has(self, holder: Holder) -> Bool {
+  match holder {
+    :relative(relative) => @relatives.has(relative)
+    :outsider(outsider) => @bystander == outsider
+    else => false
+  }
+}

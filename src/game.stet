@@ -1,7 +1,8 @@
 // The season: who is where in each episode, what gets said, and whom the family believes.
 import random { Rng }
-import ./cast { Claimant, Outsider, Relative, Room, Scene }
+import ./cast { Claimant, Gathering, Outsider, Relative, Room, Scene }
 import ./past { Memory }
+import ./rival
 import ./testimony { Hearing, Verdict }
 
 pub const last_episode = 10
@@ -9,12 +10,6 @@ pub const trust_needed = 7
 
 const pair_percent = 35
 const bystander_percent = 35
-
-// Whatever is said to one relative here, everyone here hears.
-pub data Gathering { room: Room, relatives: List<Relative>, bystander: Outsider? }
-  where every i in 0..relatives.size {
-    every j in 0..i { relatives[i] != relatives[j] }
-  }
 
 // Trust goes up with what the player says, and down with what the rival says.
 pub data Standing { trust: Int = 0, has_heard_secret: Bool = false }
@@ -26,7 +21,7 @@ pub type Move = tell(listener: Relative, memory: Int) | wait
 
 pub data Reaction { listener: Relative, verdict: Verdict, standing: Standing }
 pub data Conversation { memory: Int, gathering: Gathering, reactions: List<Reaction> }
-pub data Episode { yours: Conversation? }
+pub data Episode { yours: Conversation?, rivals: Conversation? }
 
 pub type AlreadyConvinced { pub relative: Relative }
 
@@ -74,7 +69,7 @@ pub fn Game.ending(self) -> Ending? {
   if convinced * 2 > Relative.all.size { :divided } else { :cast_out }
 }
 
-// Plays one episode.
+// Plays one episode: the player's move, and then the rival's.
 pub fn Game.play(edit self, move: Move) -> Episode {
   require @ending() is none
   require if move is :tell(_, memory) { 0 <= memory < @memories.size }
@@ -91,9 +86,22 @@ pub fn Game.play(edit self, move: Move) -> Episode {
     :wait => none
   }
 
+  rivals = @play_rival()
   @episode += 1
   @gather()
-  Episode { yours }
+  Episode { yours, rivals }
+}
+
+fn Game.play_rival(edit self) -> Conversation? {
+  // Anyone whom the player has just convinced walks out on him.
+  var audiences = List<Gathering>()
+  for gathering in @gatherings {
+    relatives = gathering.relatives.filter(relative => not @is_convinced(relative))
+    audiences.push(Gathering { ..gathering, relatives })
+  }
+
+  plan = try rival.choose_plan(@memories, audiences)
+  @converse(:rival, plan.memory, plan.gathering)
 }
 
 fn Game.converse(edit self, speaker: Claimant, memory: Int, gathering: Gathering) -> Conversation {
@@ -101,7 +109,13 @@ fn Game.converse(edit self, speaker: Claimant, memory: Int, gathering: Gathering
   proved require @memories[memory].testimony.trail.has_reached(:claimant(speaker))
 
   scene = Scene { episode: @episode, speaker, room: gathering.room }
-  hearings = @memories[memory].testimony.say(scene, gathering.relatives, gathering.bystander)
+  edit detail = @memories[memory].testimony
+  hearings = detail.say(scene, gathering.relatives, gathering.bystander)
+  if not detail.trail.has_reached(:claimant(:rival))
+      and rival.choose_informer(edit @rng, gathering) is some(informer) {
+    detail.leak(scene, informer)
+  }
+
   reactions = hearings.map(hearing => Reaction {
     listener: hearing.listener,
     verdict: hearing.verdict,

@@ -76,3 +76,53 @@ test "each episode puts everyone in one place" (seed: u32) {
     _ = game.play(:wait)
   }
 }
+
+// A memory that the rival has read in the Tattler.
+fn published() -> Memory {
+  var memory = secret()
+  var record = memory.testimony.trail
+  record.pass(:relative(:conrad), :press(:tattler), :year(1970))
+  rival.Homework { bribed: :doctor, robbed: :augusta }.study(edit record)
+  memory.testimony = Testimony.new(record)
+  memory
+}
+
+test "the rival leaves alone what never reached him" {
+  var game = game_with([secret(), written_down()])
+  while game.ending() is none { expect game.play(:wait).rivals is none }
+}
+
+test "the rival takes his best chance, and it costs the player trust" {
+  var game = game_with([secret(), published()])
+  pair = Gathering { room: :crypt, relatives: [:blanche, :conrad], bystander: none }
+  game.gatherings = [Gathering { room: :library, relatives: [:augusta], bystander: none }, pair]
+  expect game.play(:wait).rivals is some(his) and his.memory == 1 and his.gathering == pair
+  expect Relative.all.map(relative => game.standing(relative).trust) == [0, -3, -3, 0, 0]
+}
+
+test "the rival can't undo a relative who was convinced a moment ago" {
+  var game = game_with([secret(), written_down()])
+  _ = game.tell_only([:augusta], 0)
+  game.memories.push(published())
+  expect game.tell_only([:augusta], 1).rivals is none
+  expect game.is_convinced(:augusta)
+}
+
+// Counts the games, out of 200, in which a secret told at this gathering reaches the rival.
+fn leak_count(gathering: Gathering) -> Int {
+  var count = 0
+  for seed in 0..200 {
+    var game = Game { memories: [secret()], gatherings: [gathering], rng: random.new(seed) }
+    _ = game.play(:tell(gathering.relatives[0], 0))
+    if game.memories[0].testimony.trail.has_reached(:claimant(:rival)) { count += 1 }
+  }
+
+  count
+}
+
+test "anything said aloud may reach the rival, above all through a gossip or a bystander" {
+  alone = Gathering { room: :library, relatives: [:augusta], bystander: none }
+  expect 0 < leak_count(alone) < 25
+  expect 140 < leak_count(Gathering { ..alone, relatives: [:blanche] }) < 180
+  expect 120 < leak_count(Gathering { ..alone, bystander: :housekeeper }) < 165
+}

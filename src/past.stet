@@ -1,6 +1,7 @@
 // Generates a family's past: what happened, who was there, and how word got around.
 import random { Rng }
 import ./cast { Holder, Outsider, Publication, Relative }
+import ./rival { Homework }
 import ./storylines { storylines }
 import ./testimony { Testimony }
 import ./trail { Trail }
@@ -31,7 +32,7 @@ table habits_of(holder: Holder) -> Habits {
   :event or :claimant(_) or :scene(_) => Habits { to_relative: 0, to_outsider: 0 }
 }
 
-pub fn pick<T: Copy>(edit rng: Rng, choices: [T]) -> T {
+fn pick<T: Copy>(edit rng: Rng, choices: [T]) -> T {
   require choices.size > 0
 
   choices[rng.below(choices.size)]
@@ -59,9 +60,11 @@ pub fn generate(edit rng: Rng) -> List<Memory> {
   drafts.sort_by(((event, _)) => event.year)
   secrets = choose_secrets(edit rng, drafts.map(((event, _)) => event))
 
+  homework = Homework { bribed: pick(edit rng, Outsider.all), robbed: pick(edit rng, Relative.all) }
   var memories = List<Memory>()
   for i, (event, words) in drafts {
-    record = spread(edit rng, event, stays_in_family: secrets.has(i))
+    var record = spread(edit rng, event, stays_in_family: secrets.has(i))
+    homework.study(edit record)
     memories.push(Memory { event, words, testimony: Testimony.new(record) })
   }
 

@@ -93,6 +93,9 @@ pub fn Testimony.say(
     == listeners.map(listener => Hearing { scene, listener, verdict: (old self).verdict(listener) })
   claim @hearings == old @hearings + result
 
+  claim every listener in listeners { @trail.was_heard(scene, :relative(listener)) }
+  claim if bystander is some(outsider) { @trail.was_heard(scene, :outsider(outsider)) }
+
   // From now on it's out, and nobody has become able to check it by hearing it.
   claim @trail.has_reached(:scene(scene))
   claim every relative: Relative {
@@ -117,9 +120,7 @@ pub fn Testimony.say(
 
 // Someone who was at the scene repeats the detail to the rival.
 pub fn Testimony.leak(edit self, scene: Scene, informer: Holder) {
-  proved require @trail.passages.any(
-    passage => passage.from == :scene(scene) and passage.to == informer
-  )
+  proved require @trail.was_heard(scene, informer)
   proved require informer != :event
   claim @hearings == old @hearings
   claim every relative: Relative {

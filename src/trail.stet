@@ -1,5 +1,5 @@
 // The record of one detail: who witnessed it, and everywhere that it has gone since.
-import ./cast { Holder, Relative, is_exposed }
+import ./cast { Holder, Relative, Scene, is_exposed }
 
 // The past is counted in years, and the time since the claimants came home in episodes.
 pub type When = year(Int) | episode(Int)
@@ -44,6 +44,10 @@ pub fn Trail.pass(edit self, from: Holder, to: Holder, when: When) {
   claim @passages == old @passages + [Passage { from, to, when }]
 
   @passages.push(Passage { from, to, when })
+}
+
+pub fn Trail.was_heard(self, scene: Scene, hearer: Holder) -> Bool {
+  @passages.any(passage => passage.from == :scene(scene) and passage.to == hearer)
 }
 
 // Hearing it from a claimant doesn't count, since that is the very thing to be checked.

@@ -1,0 +1,67 @@
+// How the rival learns details, and chooses which to use.
+import random { Rng }
+import ./cast { Gathering, Holder, Outsider, Relative }
+import ./past { Memory }
+import ./trail { Trail }
+
+// Before he turns up, he reads all that was published, pays one outsider, and steals one
+// relative's papers.
+pub data Homework { bribed: Outsider, robbed: Relative }
+
+pub fn Homework.covers(self, holder: Holder) -> Bool {
+  holder is :press(_) or holder == :outsider(@bribed) or holder == :papers(@robbed)
+}
+
+pub fn Homework.study(self, edit record: Trail) {
+  source = record.ways().first_where(way => @covers(way)) else return
+  record.pass(source, :claimant(:rival), :year(past.homecoming_year))
+}
+
+// The chance that someone who hears the player say something repeats it to the rival at once.
+table leak_percent(hearer: Holder) -> Int {
+  :relative(:augusta)  => 5
+  :relative(:blanche)  => 80
+  :relative(:conrad)   => 50
+  :relative(:delphine) => 20
+  :relative(:everett)  => 35
+  else                 => 70
+}
+
+// Returns who, if anyone, carries the player's words from this gathering to the rival.
+pub fn choose_informer(edit rng: Rng, gathering: Gathering) -> Holder? {
+  claim if result is some(informer) { gathering.has(informer) }
+
+  if gathering.bystander is some(outsider) and rng.below(100) < leak_percent(:outsider(outsider)) {
+    return :outsider(outsider)
+  }
+
+  for relative in gathering.relatives {
+    if rng.below(100) < leak_percent(:relative(relative)) { return :relative(relative) }
+  }
+
+  none
+}
+
+pub data Plan { memory: Int, gathering: Gathering }
+
+// Returns the most persuasive thing that he can say, or none if nothing would move anyone.
+pub fn choose_plan(memories: [Memory], gatherings: [Gathering]) -> Plan? {
+  claim if result is some(plan) {
+    0 <= plan.memory < memories.size
+      and memories[plan.memory].testimony.trail.has_reached(:claimant(:rival))
+  }
+
+  var best: Plan? = none, best_points = 0
+  for i, memory in memories {
+    if not memory.testimony.trail.has_reached(:claimant(:rival)) { continue }
+    for gathering in gatherings {
+      points = gathering.relatives.sum(listener => memory.testimony.verdict(listener).points())
+      if points > best_points {
+        best = Plan { memory: i, gathering }
+        best_points = points
+      }
+    }
+  }
+
+  best
+}
