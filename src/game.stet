@@ -1,12 +1,14 @@
 // The season: who is where in each episode, what gets said, and whom the family believes.
 import random { Rng }
 import ./cast { Claimant, Gathering, Outsider, Relative, Room, Scene }
+import ./recollection { Recollection }
 import ./past { Memory }
 import ./rival
 import ./testimony { Hearing, Verdict }
 
 pub const last_episode = 10
 pub const trust_needed = 7
+pub const dig_allowance = 5
 
 const pair_percent = 35
 const bystander_percent = 35
@@ -25,12 +27,15 @@ pub data Episode { yours: Conversation?, rivals: Conversation? }
 
 pub type AlreadyConvinced { pub relative: Relative }
 
+pub type DigRefusal = already_known | none_left
+
 pub type Ending = embraced | divided | cast_out
 
 pub type Game {
   pub readonly memories: List<Memory>,
   pub readonly episode: Int = 1,
   pub readonly gatherings: List<Gathering> = [],
+  dug: List<Int> = [],
   rng: Rng,
 }
 
@@ -67,6 +72,25 @@ pub fn Game.ending(self) -> Ending? {
   if convinced == Relative.all.size { return :embraced }
   if @episode <= last_episode { return none }
   if convinced * 2 > Relative.all.size { :divided } else { :cast_out }
+}
+
+pub fn Game.recall(self, memory: Int) -> Recollection {
+  require 0 <= memory < @memories.size
+
+  Recollection.new(@memories[memory].testimony, was_dug: @dug.has(memory))
+}
+
+pub fn Game.digs_left(self) -> Int { dig_allowance - @dug.size }
+
+// Has the detective find out where a memory went while the player was away. It takes no time.
+pub fn Game.dig(edit self, memory: Int) {
+  require 0 <= memory < @memories.size
+  claim identical(self, Game { ..old self, dug: @dug })
+  claim if fails { @dug == old @dug }
+
+  if @recall(memory).is_complete { fail DigRefusal.already_known }
+  if @digs_left() == 0 { fail DigRefusal.none_left }
+  @dug.push(memory)
 }
 
 // Plays one episode: the player's move, and then the rival's.

@@ -126,3 +126,15 @@ test "anything said aloud may reach the rival, above all through a gossip or a b
   expect 140 < leak_count(Gathering { ..alone, relatives: [:blanche] }) < 180
   expect 120 < leak_count(Gathering { ..alone, bystander: :housekeeper }) < 165
 }
+
+test "the detective takes five cases, and none that is already solved" {
+  var game = Game.new(1)
+  for memory in 0..5 {
+    game.dig(memory)
+    expect game.recall(memory).is_complete
+    expect game.dig(memory) fails :already_known
+  }
+
+  expect game.dig(5) fails :none_left
+  expect not game.recall(5).is_complete and game.episode == 1
+}

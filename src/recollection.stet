@@ -1,0 +1,46 @@
+// What the player knows of a detail's trail. The lists and hints that are shown in play come from
+// here, so that they can't give away the twenty missing years.
+import ./cast { Holder, Relative, is_exposed }
+import ./past
+import ./testimony { Testimony }
+import ./trail { Passage }
+
+pub data Recollection {
+  passages: List<Passage>,
+  // Whether the years that the player was away are included. The rival's sources never are.
+  is_complete: Bool,
+  // The relatives whom it could still move.
+  audience: List<Relative>,
+}
+
+pub fn Recollection.new(detail: Testimony, was_dug: Bool) -> Recollection {
+  claim every passage in result.passages { passage.to != :claimant(:rival) }
+
+  // A relative who weighs a memory goes over its whole history out loud.
+  is_complete = was_dug or detail.hearings.any(hearing => hearing.verdict is not :cannot_check)
+  passages = detail.trail.passages.filter(passage => is_known(passage, is_complete))
+  audience = Relative.all.filter(relative => {
+    passages.any(passage => passage.to == :relative(relative) and passage.when is :year(_))
+      and not detail.hearings.any(hearing => hearing.listener == relative)
+  })
+
+  Recollection { passages, is_complete, audience }
+}
+
+fn is_known(passage: Passage, is_complete: Bool) -> Bool {
+  if passage.to == :claimant(:rival) { return false }
+  match passage.when {
+    :year(year) => is_complete or year < past.vanishing_year
+    :episode(_) => true
+  }
+}
+
+// What the memory is worth to its audience, unless there are ways out that the player has missed.
+pub fn Recollection.best_points(self) -> Int {
+  var ways = Set<Holder>()
+  for passage in @passages {
+    if is_exposed(passage.to) { ways.add(passage.to) }
+  }
+
+  testimony.points_for(ways.size)
+}

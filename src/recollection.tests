@@ -1,0 +1,36 @@
+import ./cast { Scene }
+import ./trail { Trail }
+
+// It was written down before the player left, and published afterward.
+fn leaky_detail() -> Testimony {
+  var record = Trail.new(1960)
+  record.pass(:event, :relative(:delphine), :year(1960))
+  record.pass(:relative(:delphine), :papers(:delphine), :year(1966))
+  record.pass(:relative(:delphine), :relative(:conrad), :year(1967))
+  record.pass(:relative(:conrad), :press(:tattler), :year(1980))
+  record.pass(:press(:tattler), :claimant(:rival), :year(1987))
+  Testimony.new(record)
+}
+
+test "at first the player knows only what happened before he left" {
+  known = Recollection.new(leaky_detail(), was_dug: false)
+  expect not known.is_complete and known.audience == [:delphine] and known.best_points() == 3
+}
+
+test "digging shows the missing years, but not what the rival has" {
+  known = Recollection.new(leaky_detail(), was_dug: true)
+  expect known.is_complete and known.audience == [:conrad, :delphine]
+  expect known.best_points() == 2
+  expect known.passages.last()?.to == :press(:tattler)
+}
+
+test "only a relative who can check a memory reveals its history" {
+  var detail = leaky_detail()
+  _ = detail.say(Scene { episode: 1, speaker: :you, room: :crypt }, [:augusta], none)
+  guessed = Recollection.new(detail, was_dug: false)
+  expect not guessed.is_complete and guessed.best_points() == 2
+
+  _ = detail.say(Scene { episode: 1, speaker: :rival, room: :cellar }, [:delphine], none)
+  known = Recollection.new(detail, was_dug: false)
+  expect known.is_complete and known.audience == [:conrad] and known.best_points() == 0
+}
