@@ -6,7 +6,7 @@ import ./past { Memory }
 import ./rival
 import ./testimony { Hearing, Verdict }
 
-pub const last_episode = 10
+pub const last_episode = 12
 pub const trust_needed = 7
 pub const dig_allowance = 5
 

@@ -64,7 +64,7 @@ test "the ending depends on how many are convinced" {
 
   endings: List<Ending> = [:cast_out, :cast_out, :divided, :divided, :embraced]
   expect game.ending() == endings[convinced - 1]
-  expect game.episode == if convinced == 5 { 3 } else { 11 }
+  expect game.episode == if convinced == 5 { 3 } else { 13 }
 }
 
 test "each episode puts everyone in one place" (seed: u32) {
