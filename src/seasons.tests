@@ -1,6 +1,6 @@
 // Whole seasons, played by stand-ins who see only what a player sees.
-import ./cast { Gathering, Relative }
-import ./game { Game, Move }
+import ./cast { Claimant, Gathering, Holder, Relative }
+import ./game { Conversation, Game, Move }
 
 type Style =
   | careless  // says anything that the listener can check
@@ -80,4 +80,97 @@ test "care wins most seasons, but not all, and carelessness hardly any" {
   expect 120 <= careful <= 170
   expect wins(:hopeful, 200) <= careful - 15
   expect wins(:careless, 200) <= 15
+}
+
+// A plain account of one memory, kept from the rules' words and the generated past alone.
+data Account { checkers: Set<Relative>, ways: Set<Holder>, heard_by: Set<Relative> = Set() }
+
+data Model { accounts: List<Account>, trust: List<Int>, had_secret: Set<Relative> = Set() }
+
+fn Model.new(season: Game) -> Model {
+  var accounts = List<Account>()
+  for memory in season.memories {
+    var account = Account { checkers: Set(), ways: Set() }
+    for passage in memory.testimony.trail.passages {
+      if passage.to is :relative(relative) { account.checkers.add(relative) }
+      if passage.to is :outsider(_) | :papers(_) | :press(_) { account.ways.add(passage.to) }
+    }
+
+    accounts.push(account)
+  }
+
+  Model { accounts, trust: List.filled(5, 0) }
+}
+
+fn Model.is_convinced(self, relative: Relative) -> Bool {
+  @trust[Int(relative)] >= 7 and @had_secret.has(relative)
+}
+
+fn Model.follow(edit self, episode: Int, speaker: Claimant, talk: Conversation) {
+  expect talk.reactions.map(reaction => reaction.listener) == talk.gathering.relatives
+  expect not talk.gathering.relatives.any(listener => @is_convinced(listener))
+
+  edit account = @accounts[talk.memory]
+  for reaction in talk.reactions {
+    listener = reaction.listener
+    if account.checkers.has(listener) and not account.heard_by.has(listener) {
+      points = [5, 3, 2, 1, 0][min(account.ways.size, 4)]
+      @trust[Int(listener)] += if speaker == :you { points } else { -points }
+      if account.ways.is_empty() {
+        @had_secret.add(listener)
+      } else {
+        expect reaction.verdict is :doubtful(named) and Set.of(named) == account.ways
+      }
+    }
+
+    account.heard_by.add(listener)
+    expect reaction.standing.trust == @trust[Int(listener)]
+  }
+
+  account.ways.add(:scene(cast.Scene { episode, speaker, room: talk.gathering.room }))
+  if talk.gathering.bystander is some(outsider) { account.ways.add(:outsider(outsider)) }
+}
+
+type MemoryIndex = Int where 0 <= it < 24
+type Step = play_well | tell(Relative, MemoryIndex) | repeat(Relative) | wait
+
+test "a whole season agrees with a plain account of the rules" (seed: u32, steps: [Step; 12]) {
+  var season = Game.new(seed), model = Model.new(season), last_told = 0
+  for step in steps {
+    if season.ending() is not none { break }
+    move: Move = match step {
+      :play_well => choose_move(season, :careful)
+      :tell(listener, memory) => :tell(listener, memory)
+      :repeat(listener) => :tell(listener, last_told)
+      :wait => :wait
+    }
+
+    if move is :tell(listener, _) and model.is_convinced(listener) {
+      expect season.play(move) fails game.AlreadyConvinced { .. }
+      continue
+    }
+
+    before = season
+    episode = season.play(move)
+    if episode.yours is some(talk) {
+      model.follow(before.episode, :you, talk)
+      last_told = talk.memory
+    }
+
+    if episode.rivals is some(talk) {
+      model.follow(before.episode, :rival, talk)
+
+      // He had it from his homework, or it was overheard when the player said it.
+      route = season.memories[talk.memory].testimony.trail.route_back_from(:claimant(:rival))
+      expect route[0].from is :outsider(_) | :papers(_) | :press(_) and route[0].when == :year(1987)
+        or route[1].from is :scene(scene)
+          and scene.speaker == :you
+          and route[0].when == :episode(scene.episode)
+    }
+
+    for relative in Relative.all {
+      expect season.standing(relative).trust == model.trust[Int(relative)]
+      expect season.is_convinced(relative) == model.is_convinced(relative)
+    }
+  }
 }
