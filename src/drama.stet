@@ -1,0 +1,115 @@
+// Narrates what was said in an episode.
+import ./cast { Claimant, Gathering, Holder }
+import ./game { Conversation, Episode, Reaction }
+import ./page { Page }
+import ./parts { part_of }
+import ./past { Memory }
+import ./trail { Trail }
+import ./wording { Voice, capitalized, names_of, signed }
+
+// A relative names this many ways out, and only counts the rest.
+const ways_named = 3
+
+const idle_rival: List<Text> = [
+  "the other Dorian stares out of a window. He has nothing to say that would move anyone.",
+  "the other Dorian practices your signature, and waits for you to let something slip.",
+  "the other Dorian polishes a glass, and holds it against a wall. Nothing yet.",
+]
+
+pub fn narrate(edit out: Page, memories: [Memory], number: Int, episode: Episode) {
+  if episode.yours is some(talk) {
+    out.paragraph("You find {company(talk.gathering)}.")
+    conversation(edit out, memories[talk.memory], number, :you, talk)
+  } else {
+    out.paragraph("You gaze into the middle distance until the commercial.")
+  }
+
+  out.line()
+  if episode.rivals is some(talk) {
+    out.paragraph("MEANWHILE, the other Dorian corners {company(talk.gathering)}.")
+    conversation(edit out, memories[talk.memory], number, :rival, talk)
+  } else {
+    out.paragraph("MEANWHILE, {idle_rival[number % idle_rival.size]}")
+  }
+}
+
+fn company(gathering: Gathering) -> Text {
+  var text = "{names_of(gathering.relatives)} {gathering.room.place}"
+  if gathering.bystander is some(outsider) { text.add(", with {outsider.title} in earshot") }
+  text
+}
+
+fn conversation(
+  edit out: Page,
+  memory: Memory,
+  episode: Int,
+  speaker: Claimant,
+  talk: Conversation,
+) {
+  out.line()
+  cue = memory.event.title.replace("Your ", "My ")
+  speech(edit out, if speaker == :you { "YOU" } else { "RIVAL" }, "{cue}. {memory.words}")
+  for reaction in talk.reactions {
+    voice = Voice { speaker: reaction.listener, addressee: speaker }
+    speech(
+      edit out,
+      reaction.listener.title.upper_ascii(),
+      reply(voice, memory.testimony.trail, episode, reaction),
+    )
+    speech(edit out, "", "[{tally(speaker, talk.memory, reaction)}]")
+    if reaction.standing.is_convinced() {
+      out.line()
+      out.paragraph(
+        "{part_of(reaction.listener).convinced} {reaction.listener.title} is CONVINCED."
+      )
+      if reaction != talk.reactions[talk.reactions.size - 1] { out.line() }
+    }
+  }
+}
+
+fn speech(edit out: Page, name: Str, words: Str) {
+  out.paragraph(words, label: "  " + name.pad_end(10))
+}
+
+fn reply(voice: Voice, record: Trail, episode: Int, reaction: Reaction) -> Text {
+  part = part_of(reaction.listener)
+  match reaction.verdict {
+    :certain => part.amazed[episode % part.amazed.size]
+    :cannot_check => part.cannot_check
+    :heard_before(scene) => {
+      who = if scene.speaker == voice.addressee { "You" } else { "The other Dorian" }
+      "{part.heard_before} {who} told me that {scene.room.place}."
+    }
+    :doubtful(ways) => {
+      "{if ways.size == 1 { part.wavering } else { part.scornful }} {objections(voice, record, ways)}"
+    }
+  }
+}
+
+fn objections(voice: Voice, record: Trail, ways: [Holder]) -> Text {
+  var sentences = List<Text>()
+  for way in ways.first_items(ways_named) {
+    passage =
+      record.passages.first_where(each => each.to == way) else panic("a way is in the record")
+    sentences.push("{capitalized(voice.passage(passage))}.")
+  }
+
+  if ways.size > ways_named {
+    sentences.push("I could name {ways.size - ways_named} more.")
+  }
+
+  sentences.join(" ")
+}
+
+fn tally(speaker: Claimant, memory: Int, reaction: Reaction) -> Text {
+  reason = match reaction.verdict {
+    :certain => "no way out"
+    :cannot_check => "can't check it"
+    :heard_before(_) => "heard it before"
+    :doubtful(ways) => "{ways.size.with_noun("way", "ways")} out"
+  }
+
+  points = reaction.verdict.points()
+  change = signed(if speaker == :you { points } else { -points })
+  "memory {memory + 1}, {reason}: {change}, so trust is {reaction.standing.trust}"
+}

@@ -1,0 +1,54 @@
+import ./testimony { Testimony, Verdict }
+
+// Returns what Blanche says, on one line, about a detail that she passed to each of these.
+fn blanche_on(ways: [Holder], speaker: Claimant, trust: Int) -> Text {
+  var record = Trail.new(1960)
+  record.pass(:event, :relative(:blanche), :year(1960))
+  for way in ways { record.pass(:relative(:blanche), way, :year(1970)) }
+
+  event = past.Event { title: "Your duel", year: 1960, relatives: [:blanche], outsider: none }
+  memory = Memory { event, words: "I ducked.", testimony: Testimony.new(record) }
+  verdict = memory.testimony.verdict(:blanche)
+  standing = game.Standing { trust, has_heard_secret: verdict is :certain }
+  talk = Conversation {
+    memory: 0,
+    gathering: Gathering { room: :terrace, relatives: [:blanche], bystander: :medium },
+    reactions: [Reaction { listener: :blanche, verdict, standing }],
+  }
+
+  var out = Page.new()
+  episode = if speaker == :you {
+    Episode { yours: talk, rivals: none }
+  } else {
+    Episode { yours: none, rivals: talk }
+  }
+
+  narrate(edit out, [memory], 1, episode)
+  out.lines.join(" ").words().list().join(" ")
+}
+
+test "a doubtful relative names the way out" {
+  text = blanche_on([:outsider(:doctor)], :you, trust: 3)
+  expect text.starts_with(
+    "You find Blanche on the terrace, with Madame Zora in earshot. YOU My duel. I ducked."
+  )
+  expect text.contains("I told Dr. Lazlo in 1970. [memory 1, 1 way out: +3, so trust is 3]")
+}
+
+test "she doubts the rival in the same way, and counts what she doesn't name" {
+  text = blanche_on(
+    [:papers(:blanche), :press(:tattler), :outsider(:chauffeur), :outsider(:doctor)],
+    :rival,
+    trust: 0,
+  )
+  expect text.ends_with(
+    "I put it in my Christmas newsletter in 1970. I sold it to the Harbor Tattler in 1970. "
+      + "I told Sven in 1970. I could name 1 more. [memory 1, 4 ways out: 0, so trust is 0]"
+  )
+  expect blanche_on([:press(:tattler)], :rival, trust: -3).ends_with("-3, so trust is -3]")
+}
+
+test "a relative who is convinced makes a scene of it" {
+  expect not blanche_on([], :you, trust: 5).contains("CONVINCED")
+  expect blanche_on([], :you, trust: 8).contains("Blanche is CONVINCED.")
+}

@@ -1,0 +1,84 @@
+// Each relative's character and lines.
+import ./cast { Relative }
+
+pub data Part {
+  sketch: Text,
+  // They are said when a memory has no way out. The episode decides which.
+  amazed: List<Text>,
+  // These lead up to the ways out, for a memory that has one, and for one that has more.
+  wavering: Text,
+  scornful: Text,
+  cannot_check: Text,
+  heard_before: Text,
+  convinced: Text,
+}
+
+pub fn part_of(relative: Relative) -> Part {
+  match relative {
+    :augusta => Part {
+      sketch: "Your grandmother. She has hardly repeated a thing since the war.",
+      amazed: [
+        "I have kept that behind my teeth for twenty years. Who else could know it?",
+        "Close the door. No stranger alive knows that.",
+        "I believe I shall sit down. That never left this family.",
+      ],
+      wavering: "Accurate. But I was not born yesterday, or even lately.",
+      scornful: "You might as well recite the telephone book.",
+      cannot_check: "I was not present, and I was not informed. It may be anything.",
+      heard_before: "I am old, not deaf.",
+      convinced: "Augusta rises from the wheelchair that she has never needed. \"Dorian. You are late.\"",
+    }
+    :blanche => Part {
+      sketch: "Your aunt. She tells the help everything, and will tell your rival too.",
+      amazed: [
+        "But I never told a soul outside the family! It nearly killed me!",
+        "Oh! Oh, my pearls! Nobody out there knows that, and I would know!",
+        "Darling, that's the one thing I forgot to spread around!",
+      ],
+      wavering: "Oh, I do want to believe it, darling. Only there's one tiny thing.",
+      scornful: "Darling, everybody has that one.",
+      cannot_check: "No! Really? And nobody told ME? I can't say if it's true, but it's delicious.",
+      heard_before: "Old news, darling.",
+      convinced: "Blanche cries \"It's Dorian!\", checks where the sofa is, and faints onto it.",
+    }
+    :conrad => Part {
+      sketch: "Your brother. He has debts, and sells what he knows to whoever is buying.",
+      amazed: [
+        "My God. I never even sold that one.",
+        "Say that again. No, don't. There's no way you could have bought that.",
+        "That never got out. I'd have had a cut.",
+      ],
+      wavering: "Not bad. I almost put down my drink.",
+      scornful: "What did that cost you, five dollars?",
+      cannot_check: "News to me. For all I know you made it up on the stairs.",
+      heard_before: "I'm not that drunk yet.",
+      convinced: "Conrad hurls his glass at the nearest wall. \"Damn you, Dorian. I missed you.\"",
+    }
+    :delphine => Part {
+      sketch: "Your fiancee, now your stepmother. She says little, and writes it all down.",
+      amazed: [
+        "I never dared to write that down. Not even in code.",
+        "That face is a stranger's. But no stranger could know that.",
+        "Don't. I had nearly managed to forget it, and nobody out there ever knew.",
+      ],
+      wavering: "That is just how it was. But I have been fooled by cheekbones before.",
+      scornful: "How cruel, to bring me something so secondhand.",
+      cannot_check: "That is a part of Dorian's life that nobody shared with me. I can't tell.",
+      heard_before: "It won't break my heart twice.",
+      convinced: "Delphine slaps you, weeps, and slaps you again. \"Twenty years, Dorian!\"",
+    }
+    :everett => Part {
+      sketch: "Your cousin, a minister. He confides in the whole family, and means well.",
+      amazed: [
+        "Merciful heavens. That is known to the family and the Almighty, and that's all.",
+        "I have prayed for a sign, though I'd hoped for a more respectable one.",
+        "No outsider has ever heard that. I feel quite faint with faith.",
+      ],
+      wavering: "I long to believe. But doubt is a professional hazard.",
+      scornful: "Forgive me, but that is better known than the Psalms.",
+      cannot_check: "Nobody has ever confessed that to me, so I really couldn't say.",
+      heard_before: "Even I don't give the same sermon twice.",
+      convinced: "Everett drops to his knees. \"The prodigal! Somebody find me a calf!\"",
+    }
+  }
+}
