@@ -1,0 +1,130 @@
+// What the player can look at between episodes.
+import ./cast { Relative }
+import ./game { Game }
+import ./page { Page }
+import ./past { Event }
+import ./recollection { Recollection }
+import ./testimony { points_for }
+import ./wording { capitalized, listed, names_of }
+
+pub fn opening(edit out: Page, seed: u32) {
+  out.line("PROVE THAT IT'S YOU (season {seed})")
+  out.line()
+  out.line("  \"The role of Dorian Vale will now be played by ... you.\"")
+  out.line()
+  out.paragraph(
+    "In {past.vanishing_year} your yacht exploded. It is {past.homecoming_year}, the surgeons have done what they could, and you have come home to Vale Manor. So has another Dorian Vale. Father's will is to be read after episode {game.last_episode}, and you have until then to convince all five of your relatives."
+  )
+  out.line()
+  out.paragraph(
+    "Tell them things that no stranger could know. But secrets have got out while you were away, and anything that you say aloud may reach your rival."
+  )
+  out.line()
+  out.paragraph(
+    "Try \"memories augusta\", and then \"tell augusta\" with a memory's number. \"help\" has the rules."
+  )
+}
+
+const command_help: List<(Text, Text)> = [
+  ("tell NAME N", "Offer memory N to a relative and all who are with them. Takes the episode."),
+  ("wait", "Let the episode pass."),
+  ("memories [NAME]", "List your memories, or those that could move one relative."),
+  ("look", "See who is where."),
+  ("quit", "Leave the show."),
+]
+
+pub fn help(edit out: Page) {
+  for (usage, meaning) in command_help { out.paragraph(meaning, label: "  " + usage.pad_end(17)) }
+  out.paragraph("Words can be shortened, so \"t a 3\" tells Augusta memory 3.", label: "  ")
+  out.line()
+  out.paragraph(
+    "A memory moves only a relative who witnessed it or learned of it before you came home, and only the first time that either Dorian says it to them."
+  )
+  out.line()
+  out.paragraph(
+    "A SECRET is a memory with no way out, and earns {points_for(0)} trust. With one way out it earns {points_for(1)}, with two {points_for(2)}, with three {points_for(3)}, and then nothing. Each outsider, writing and publication that has it is a way out, and so is each time that it has been said aloud since you came home."
+  )
+  out.line()
+  out.paragraph(
+    "Your rival is judged in the same way, and what he earns comes off your trust. A relative is convinced for good once their trust is {game.trust_needed} and they have heard a secret from you."
+  )
+}
+
+pub fn house(edit out: Page, season: Game) {
+  out.line("=== EPISODE {season.episode} OF {game.last_episode} ".pad_end(page.width, '='))
+  for gathering in season.gatherings {
+    earshot = if gathering.bystander is some(outsider) {
+      ", with {outsider.title} in earshot"
+    } else {
+      ""
+    }
+
+    out.line("{capitalized(gathering.room.place)}{earshot}:")
+    for relative in gathering.relatives { prospects(edit out, season, relative) }
+  }
+
+  convinced = Relative.all.filter(relative => season.is_convinced(relative))
+  if not convinced.is_empty() { out.line("Convinced: {names_of(convinced)}.") }
+}
+
+fn prospects(edit out: Page, season: Game, relative: Relative) {
+  standing = season.standing(relative)
+  need = if standing.has_heard_secret { "has heard a secret" } else { "needs a secret" }
+  out.line("  {relative.title.pad_end(10)}trust {standing.trust} of {game.trust_needed}, {need}")
+
+  var secrets = List<Text>(), hopes = List<Text>(), leaked = List<Text>()
+  for memory in 0..season.memories.size {
+    known = season.recall(memory)
+    if not known.audience.has(relative) or known.best_points() == 0 { continue }
+    edit group = if known.best_points() < points_for(0) {
+      leaked
+    } else if known.is_complete {
+      secrets
+    } else {
+      hopes
+    }
+
+    group.push("{memory + 1}")
+  }
+
+  var groups = List<Text>()
+  if not secrets.is_empty() { groups.push("secret: {secrets.join(" ")}") }
+  if not hopes.is_empty() { groups.push("maybe secret: {hopes.join(" ")}") }
+  if not leaked.is_empty() { groups.push("out: {leaked.join(" ")}") }
+  out.paragraph(
+    if groups.is_empty() { "nothing left that you know of" } else { groups.join(" | ") },
+    label: " ".repeat(12),
+  )
+}
+
+// Lists every memory, or just those that the player knows could move this relative.
+pub fn memories(edit out: Page, season: Game, listener: Relative?) {
+  var heading: Text? = none
+  for i, memory in season.memories {
+    known = season.recall(i)
+    if listener is some(relative) and not known.audience.has(relative) { continue }
+    if heading != memory.event.title {
+      heading = memory.event.title
+      event_heading(edit out, memory.event)
+    }
+
+    out.paragraph(memory.words, label: "{"{i + 1}".pad_start(4)}  {worth(known).pad_end(11)}")
+  }
+
+  if heading is none {
+    out.line("You can think of nothing that would be news to them.")
+  } else {
+    out.line("A ? means that it may have got out while you were away, and be worth less.")
+  }
+}
+
+fn event_heading(edit out: Page, event: Event) {
+  var witnesses = event.relatives.map(relative => "{relative.title}")
+  if event.outsider is some(outsider) { witnesses.push(outsider.title) }
+  out.paragraph("{event.title}, with {listed(witnesses)}", label: "{event.year}  ")
+}
+
+fn worth(known: Recollection) -> Text {
+  if known.is_complete and known.audience.is_empty() { return "(spent)" }
+  "(worth {known.best_points()}{if known.is_complete { "" } else { "?" }})"
+}

@@ -1,0 +1,40 @@
+fn shown(draw: fn(edit Page)) -> List<Text> {
+  var out = Page.new()
+  draw(edit out)
+  out.lines
+}
+
+test "the house shows each relative once, under their room" {
+  season = Game.new(1)
+  lines = shown((edit out) => house(edit out, season))
+  expect lines[0].starts_with("=== EPISODE 1 OF 12 ===")
+  for relative in Relative.all {
+    row = "  {relative.title.pad_end(10)}trust 0 of 7, needs a secret"
+    expect lines.count(line => line == row) == 1
+  }
+
+  expect lines.count(line => line.ends_with(":")) == season.gatherings.size
+}
+
+test "no list says which memories are secrets until the player has found out" (seed: u32) {
+  season = Game.new(seed)
+  rows =
+    shown((edit out) => memories(edit out, season, none)).filter(line => line.contains("(worth"))
+  expect rows.size == 24 and rows.all(row => row.contains("?)"))
+
+  text = shown((edit out) => house(edit out, season)).join("\n")
+  expect text.count("secret:") == text.count("maybe secret:")
+}
+
+test "a memory drops off a relative's list once they have heard it" {
+  var season = Game.new(1)
+  memory =
+    season.memories.find_where(each => each.event.relatives == [:augusta]) else panic("no memory")
+  words = season.memories[memory].words
+  expect shown((edit out) => memories(edit out, season, :augusta))
+    .any(line => line.ends_with(words))
+
+  _ = season.play(:tell(:augusta, memory))
+  expect not shown((edit out) => memories(edit out, season, :augusta))
+    .any(line => line.ends_with(words))
+}
