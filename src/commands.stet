@@ -1,0 +1,47 @@
+// Reads a line that the player typed.
+import ./cast { Relative }
+import ./game { Move }
+
+pub type Command = play(Move) | memories(Relative?) | look | help | quit
+
+pub type Mistake = unknown_verb | unknown_relative | unknown_memory | usage(Verb)
+
+pub table Verb | usage: Str {
+  tell         | "tell NAME N"
+  wait         | "wait"
+  memories     | "memories [NAME]"
+  look         | "look"
+  help         | "help"
+  quit         | "quit"
+}
+
+// Any word can be shortened. A blank line looks around. Memories are numbered from 1 for the
+// player, and from 0 in the result.
+pub fn parse(line: Str, memory_count: Size) -> Command {
+  claim if succeeds and result is :play(:tell(_, memory)) { 0 <= memory < memory_count }
+
+  lowered = line.lower_ascii()
+  words = lowered.words().list()
+  first = words.first() else return :look
+  verb = Verb.all.first_where(each => each.name.starts_with(first)) else fail Mistake.unknown_verb
+  match (verb, words[1..]) {
+    (:tell, [name, number]) =>
+      :play(:tell(parse_relative(name), parse_memory(number, memory_count)))
+    (:wait, []) => :play(:wait)
+    (:memories, []) => :memories(none)
+    (:memories, [name]) => :memories(parse_relative(name))
+    (:look, []) => :look
+    (:help, _) => :help
+    (:quit, []) => :quit
+    else => fail Mistake.usage(verb)
+  }
+}
+
+fn parse_relative(word: Str) -> Relative {
+  Relative.all.first_where(each => each.name.starts_with(word)) else fail Mistake.unknown_relative
+}
+
+fn parse_memory(word: Str, memory_count: Size) -> Int {
+  if word.to_int() is some(number) and 1 <= number <= memory_count { return number - 1 }
+  fail Mistake.unknown_memory
+}

@@ -1,0 +1,67 @@
+// Answers each line that the player types.
+import ./cast { Relative }
+import ./commands { Mistake }
+import ./drama
+import ./game { Game, Move }
+import ./page { Page }
+import ./screens
+import ./wording { names_of }
+
+pub type Session { pub readonly season: Game, has_quit: Bool = false }
+
+pub fn Session.new(seed: u32, edit out: Page) -> Session {
+  season = Game.new(seed)
+  screens.opening(edit out, seed)
+  out.line()
+  screens.house(edit out, season)
+  Session { season }
+}
+
+pub fn Session.is_over(self) -> Bool { @has_quit or @season.ending() is not none }
+
+pub fn Session.respond(edit self, line: Str, edit out: Page) {
+  require not @is_over()
+
+  command = commands.parse(line, @season.memories.size) catch mistake {
+    out.paragraph(advice(mistake, @season.memories.size))
+    return
+  }
+
+  match command {
+    :play(move) => @play(move, edit out)
+    :memories(listener) => screens.memories(edit out, @season, listener)
+    :look => screens.house(edit out, @season)
+    :help => screens.help(edit out)
+    :quit => {
+      @has_quit = true
+      out.line("You drive off along the cliff road. They never find the body.")
+    }
+  }
+}
+
+fn advice(mistake: Mistake, memory_count: Int) -> Text {
+  match mistake {
+    :unknown_verb => "That isn't in the script. Type \"help\" for the commands."
+    :unknown_relative => "Your relatives are {names_of(Relative.all)}."
+    :unknown_memory => "Your memories are numbered from 1 to {memory_count}."
+    :usage(verb) => "That line goes: {verb.usage}"
+  }
+}
+
+fn Session.play(edit self, move: Move, edit out: Page) {
+  number = @season.episode
+
+  // allow(slow-guard): it adds up five relatives' trust, once an episode.
+  episode = @season.play(move) catch refusal {
+    out.line("{refusal.relative.title} is already convinced. Save your breath for the others.")
+    return
+  }
+
+  drama.narrate(edit out, @season.memories, number, episode)
+  out.line()
+  if @season.ending() is some(ending) {
+    out.line(if ending == :embraced { "You have won." } else { "You have lost." })
+  } else {
+    screens.house(edit out, @season)
+  }
+}
