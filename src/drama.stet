@@ -77,7 +77,7 @@ fn reply(voice: Voice, record: Trail, episode: Int, reaction: Reaction) -> Text 
     :certain => part.amazed[episode % part.amazed.size]
     :cannot_check => part.cannot_check
     :heard_before(scene) => {
-      who = if scene.speaker == voice.addressee { "You" } else { "The other Dorian" }
+      who = capitalized(voice.subject(:claimant(scene.speaker)))
       "{part.heard_before} {who} told me that {scene.room.place}."
     }
     :doubtful(ways) => {

@@ -52,3 +52,15 @@ test "a relative who is convinced makes a scene of it" {
   expect not blanche_on([], :you, trust: 5).contains("CONVINCED")
   expect blanche_on([], :you, trust: 8).contains("Blanche is CONVINCED.")
 }
+
+test "a relative who has heard it before says from whom" {
+  scene = cast.Scene { episode: 1, speaker: :rival, room: :crypt }
+  reaction = Reaction {
+    listener: :augusta,
+    verdict: :heard_before(scene),
+    standing: game.Standing {},
+  }
+
+  expect reply(Voice { speaker: :augusta }, Trail.new(1960), 2, reaction)
+    == "I am old, not deaf. Your competition told me that in the family crypt."
+}

@@ -23,7 +23,8 @@ table possessive(relative: Relative) -> Str {
 fn Voice.object(self, holder: Holder) -> Text {
   match holder {
     :event => "the event"
-    :claimant(claimant) => if claimant == @addressee { "you" } else { "the other Dorian" }
+    :claimant(claimant) if claimant == @addressee => "you"
+    :claimant(_) => if @speaker is none { "the other Dorian" } else { "your competition" }
     :relative(relative) => if @speaker == relative { "me" } else { relative.title }
     :outsider(outsider) => outsider.title
     :papers(author) if @speaker == author => "my {papers_of(author)}"
@@ -33,7 +34,7 @@ fn Voice.object(self, holder: Holder) -> Text {
   }
 }
 
-fn Voice.subject(self, holder: Holder) -> Text {
+pub fn Voice.subject(self, holder: Holder) -> Text {
   if holder is :relative(relative) and @speaker == relative { "I" } else { @object(holder) }
 }
 

@@ -29,7 +29,7 @@ test "a relative owns up in the first person, to whichever claimant is in the ro
 
   scene = cast.Scene { episode: 2, speaker: :you, room: :crypt }
   expect voice.passage(Passage { from: :claimant(:you), to: :scene(scene), when: :episode(2) })
-    == "the other Dorian said it aloud in the family crypt in episode 2"
+    == "your competition said it aloud in the family crypt in episode 2"
 }
 
 test "names are listed as in a sentence" {
