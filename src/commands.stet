@@ -2,14 +2,25 @@
 import ./cast { Relative }
 import ./game { Move }
 
-pub type Command = play(Move) | memories(Relative?) | look | help | quit
+pub type Command =
+  | play(Move)
+  | dig(Int)
+  | recall(Int)
+  | memories(Relative?)
+  | family
+  | look
+  | help
+  | quit
 
 pub type Mistake = unknown_verb | unknown_relative | unknown_memory | usage(Verb)
 
 pub table Verb | usage: Str {
   tell         | "tell NAME N"
   wait         | "wait"
+  dig          | "dig N"
+  recall       | "recall N"
   memories     | "memories [NAME]"
+  family       | "family"
   look         | "look"
   help         | "help"
   quit         | "quit"
@@ -18,7 +29,9 @@ pub table Verb | usage: Str {
 // Any word can be shortened. A blank line looks around. Memories are numbered from 1 for the
 // player, and from 0 in the result.
 pub fn parse(line: Str, memory_count: Size) -> Command {
-  claim if succeeds and result is :play(:tell(_, memory)) { 0 <= memory < memory_count }
+  claim if succeeds and result is :play(:tell(_, memory)) | :dig(memory) | :recall(memory) {
+    0 <= memory < memory_count
+  }
 
   lowered = line.lower_ascii()
   words = lowered.words().list()
@@ -28,6 +41,9 @@ pub fn parse(line: Str, memory_count: Size) -> Command {
     (:tell, [name, number]) =>
       :play(:tell(parse_relative(name), parse_memory(number, memory_count)))
     (:wait, []) => :play(:wait)
+    (:dig, [number]) => :dig(parse_memory(number, memory_count))
+    (:recall, [number]) => :recall(parse_memory(number, memory_count))
+    (:family, []) => :family
     (:memories, []) => :memories(none)
     (:memories, [name]) => :memories(parse_relative(name))
     (:look, []) => :look

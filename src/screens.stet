@@ -2,10 +2,11 @@
 import ./cast { Relative }
 import ./game { Game }
 import ./page { Page }
+import ./parts { part_of }
 import ./past { Event }
 import ./recollection { Recollection }
 import ./testimony { points_for }
-import ./wording { capitalized, listed, names_of }
+import ./wording { capitalized, listed, names_of, narrator }
 
 pub fn opening(edit out: Page, seed: u32) {
   out.line("PROVE THAT IT'S YOU (season {seed})")
@@ -21,14 +22,20 @@ pub fn opening(edit out: Page, seed: u32) {
   )
   out.line()
   out.paragraph(
-    "Try \"memories augusta\", and then \"tell augusta\" with a memory's number. \"help\" has the rules."
+    "Try \"family\" and \"memories augusta\". Then \"dig\" into a memory, or \"tell augusta\" one, by its number. \"help\" has the rules."
   )
 }
 
 const command_help: List<(Text, Text)> = [
   ("tell NAME N", "Offer memory N to a relative and all who are with them. Takes the episode."),
   ("wait", "Let the episode pass."),
+  (
+    "dig N",
+    "Have your detective find where memory N went while you were away. He takes {game.dig_allowance} cases, and no time.",
+  ),
+  ("recall N", "Go over where memory N has been, as far as you know."),
   ("memories [NAME]", "List your memories, or those that could move one relative."),
+  ("family", "Remember who can keep a secret."),
   ("look", "See who is where."),
   ("quit", "Leave the show."),
 ]
@@ -65,6 +72,7 @@ pub fn house(edit out: Page, season: Game) {
 
   convinced = Relative.all.filter(relative => season.is_convinced(relative))
   if not convinced.is_empty() { out.line("Convinced: {names_of(convinced)}.") }
+  out.line("Digs left: {season.digs_left()}.")
 }
 
 fn prospects(edit out: Page, season: Game, relative: Relative) {
@@ -108,7 +116,7 @@ pub fn memories(edit out: Page, season: Game, listener: Relative?) {
       event_heading(edit out, memory.event)
     }
 
-    out.paragraph(memory.words, label: "{"{i + 1}".pad_start(4)}  {worth(known).pad_end(11)}")
+    memory_row(edit out, i, memory.words, known)
   }
 
   if heading is none {
@@ -116,6 +124,51 @@ pub fn memories(edit out: Page, season: Game, listener: Relative?) {
   } else {
     out.line("A ? means that it may have got out while you were away, and be worth less.")
   }
+}
+
+// Shows one memory's trail, as far as the player knows it.
+pub fn history(edit out: Page, season: Game, index: Int) {
+  memory = season.memories[index]
+  known = season.recall(index)
+  event_heading(edit out, memory.event)
+  memory_row(edit out, index, memory.words, known)
+
+  later = known.passages.filter(passage => passage.from != :event)
+  for passage in later {
+    out.paragraph("{capitalized(narrator.passage(passage))}.", label: "      - ")
+  }
+
+  if not known.is_complete {
+    out.line("      You don't know what became of it while you were away.")
+  } else if later.is_empty() {
+    out.line("      Nobody has ever breathed a word of it.")
+  }
+
+  if not known.audience.is_empty() and known.best_points() > 0 {
+    out.paragraph("It could move {names_of(known.audience)}.", label: "      ")
+  }
+}
+
+pub fn family(edit out: Page, season: Game) {
+  for relative in Relative.all {
+    state = if season.is_convinced(relative) {
+      "Convinced."
+    } else {
+      "Trust {season.standing(relative).trust}."
+    }
+
+    out.paragraph("{part_of(relative).sketch} {state}", label: "  {relative.title.pad_end(10)}")
+  }
+
+  out.line()
+  out.paragraph(
+    "Mrs. Pike the housekeeper, Dr. Lazlo, Sven the chauffeur and Madame Zora the medium are outsiders. One who is in earshot becomes another way out, and will probably run to your rival."
+  )
+}
+
+fn memory_row(edit out: Page, index: Int, words: Str, known: Recollection) {
+  number = "{index + 1}"
+  out.paragraph(words, label: "{number.pad_start(4)}  {worth(known).pad_end(11)}")
 }
 
 fn event_heading(edit out: Page, event: Event) {

@@ -29,6 +29,9 @@ pub fn Session.respond(edit self, line: Str, edit out: Page) {
 
   match command {
     :play(move) => @play(move, edit out)
+    :dig(memory) => @dig(memory, edit out)
+    :recall(memory) => screens.history(edit out, @season, memory)
+    :family => screens.family(edit out, @season)
     :memories(listener) => screens.memories(edit out, @season, listener)
     :look => screens.house(edit out, @season)
     :help => screens.help(edit out)
@@ -46,6 +49,21 @@ fn advice(mistake: Mistake, memory_count: Int) -> Text {
     :unknown_memory => "Your memories are numbered from 1 to {memory_count}."
     :usage(verb) => "That line goes: {verb.usage}"
   }
+}
+
+fn Session.dig(edit self, memory: Int, edit out: Page) {
+  @season.dig(memory) catch refusal {
+    out.line(match refusal {
+      :already_known => "You already know where that one has been. Try \"recall {memory + 1}\"."
+      :none_left => "Your detective has stopped answering the telephone."
+    })
+
+    return
+  }
+
+  out.line("Your detective slides an envelope across the table. Digs left: {@season.digs_left()}.")
+  out.line()
+  screens.history(edit out, @season, memory)
 }
 
 fn Session.play(edit self, move: Move, edit out: Page) {

@@ -14,8 +14,21 @@ fn Session.answer(edit self, line: Str) -> Text {
 test "mistakes and lookups leave the season as it was" {
   var show = start(1)
   before = show.season
-  line =
-    each("help", "look", "", "memories", "m b", "slap", "tell a", "tell z 1", "tell a 25", "wait 2")
+  line = each(
+    "help",
+    "look",
+    "",
+    "memories",
+    "m b",
+    "family",
+    "recall 3",
+    "dig 0",
+    "slap",
+    "tell a",
+    "tell z 1",
+    "tell a 25",
+    "wait 2",
+  )
   expect show.answer(line) != ""
   expect show.season.memories == before.memories and show.season.gatherings == before.gatherings
   expect show.season.episode == 1 and show.season.digs_left() == 5 and not show.is_over()
@@ -47,4 +60,24 @@ test "whatever is typed, the answer is plain lines that fit" (seed: u32, lines: 
   for line in out.lines {
     expect line.size < 80 and line.bytes.all(byte => ' ' <= byte <= '~')
   }
+}
+
+test "digging reveals a memory's missing years, and takes no episode" {
+  var show = start(1)
+  leaky = show.season.memories.find_where(memory => {
+    memory.testimony.trail.passages.any(
+      passage => passage.from == :relative(:conrad)
+        and passage.to is :press(_)
+        and passage.when is :year(year)
+        and year >= 1967
+    )
+  }) else panic("Conrad sells something in season 1")
+
+  expect show.answer("recall {leaky + 1}").contains("You don't know what became of it")
+  report = show.answer("dig {leaky + 1}")
+  expect report.contains("Digs left: 4.") and report.contains("Conrad sold it to")
+  expect not report.contains("Dorian")
+  expect report.ends_with(show.answer("recall {leaky + 1}"))
+  expect show.answer("dig {leaky + 1}").starts_with("You already know")
+  expect show.season.episode == 1 and show.season.digs_left() == 4
 }
