@@ -2,6 +2,7 @@
 import ./cast { Relative }
 import ./commands { Mistake }
 import ./drama
+import ./finale
 import ./game { Game, Move }
 import ./page { Page }
 import ./screens
@@ -78,7 +79,7 @@ fn Session.play(edit self, move: Move, edit out: Page) {
   drama.narrate(edit out, @season.memories, number, episode)
   out.line()
   if @season.ending() is some(ending) {
-    out.line(if ending == :embraced { "You have won." } else { "You have lost." })
+    finale.narrate(edit out, @season, ending)
   } else {
     screens.house(edit out, @season)
   }

@@ -1,0 +1,57 @@
+// The reading of the will, and the truth about the rival.
+import ./cast { Relative }
+import ./game { Ending, Game }
+import ./page { Page }
+import ./wording { capitalized, names_of, narrator }
+
+pub fn narrate(edit out: Page, season: Game, ending: Ending) {
+  out.line("=== THE READING OF THE WILL ".pad_end(page.width, '='))
+  out.paragraph(outcome(season, ending))
+  out.line()
+  reveal_sources(edit out, season)
+  out.line()
+  convinced = Relative.all.count(relative => season.is_convinced(relative))
+  result = if ending == :embraced { "You have won" } else { "You have lost" }
+  out.line(
+    "{result}, with {convinced} of {Relative.all.size} convinced after {(season.episode - 1).with_noun("episode", "episodes")}."
+  )
+}
+
+fn outcome(season: Game, ending: Ending) -> Text {
+  believers = names_of(Relative.all.filter(relative => season.is_convinced(relative)))
+  doubters = names_of(Relative.all.filter(relative => not season.is_convinced(relative)))
+  match ending {
+    :embraced => "The lawyer asks which of you is Dorian Vale, and five fingers point at you. The other Dorian makes for the French windows, where his sideburns come off in Mrs. Pike's hand. You are home. Out on the drive, a third Dorian is paying a taxi."
+    :divided => "The lawyer asks which of you is Dorian Vale. {believers} point at you. That leaves {doubters}, studying the carpet. The will is contested, and you are to share a bathroom with the other Dorian for six more seasons."
+    :cast_out => {
+      support = if believers.is_empty() {
+        "Nobody will meet your eye."
+      } else {
+        "You have only {believers} on your side."
+      }
+
+      "The lawyer asks which of you is Dorian Vale. {support} You make a scene, so Sven carries you to the gates, and the other Dorian gets the house by default. You swear to return, with yet another face."
+    }
+  }
+}
+
+// Gives the route by which the rival came by each memory that he used.
+fn reveal_sources(edit out: Page, season: Game) {
+  used = season.memories.filter(
+    memory => memory.testimony.hearings.any(hearing => hearing.scene.speaker == :rival)
+  )
+  if used.is_empty() {
+    out.line("He never found a single thing to say.")
+    return
+  }
+
+  out.line("HOW HE KNEW")
+  for memory in used {
+    route = memory.testimony.trail.route_back_from(:claimant(:rival)).reversed()
+    out.paragraph("\"{memory.words}\"", label: "  ")
+    out.paragraph(
+      route.map(passage => "{capitalized(narrator.passage(passage))}.").join(" "),
+      label: "      ",
+    )
+  }
+}
