@@ -21,7 +21,7 @@ pub table Outsider | title: Str {
 pub table Publication | title: Str {
   tattler             | "the Harbor Tattler"
   confidential        | "Mansion Confidential"
-  paperback           | "the paperback Vale of Tears"
+  true_heirs          | "True Heirs magazine"
 }
 
 pub table Room | place: Str {

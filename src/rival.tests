@@ -1,6 +1,6 @@
 test "his homework covers the press, one outsider and one relative's papers" {
   (holder, learns): (Holder, Bool) = each(
-    (:press(:paperback), true),
+    (:press(:true_heirs), true),
     (:outsider(:doctor), true),
     (:papers(:blanche), true),
     (:outsider(:medium), false),

@@ -17,7 +17,7 @@ test "a memory is worth 5, 3, 2, 1 and then nothing as its ways out grow" {
     :outsider(:doctor),
     :press(:tattler),
     :outsider(:medium),
-    :press(:paperback),
+    :press(:true_heirs),
   ]
   for count, points in [5, 3, 2, 1, 0, 0] {
     verdict = passed_to(ways[..count]).verdict(:augusta)
