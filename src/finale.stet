@@ -21,8 +21,16 @@ fn outcome(season: Game, ending: Ending) -> Text {
   believers = names_of(Relative.all.filter(relative => season.is_convinced(relative)))
   doubters = names_of(Relative.all.filter(relative => not season.is_convinced(relative)))
   match ending {
-    :embraced => "The lawyer asks which of you is Dorian Vale, and five fingers point at you. The other Dorian makes for the French windows, where his sideburns come off in Mrs. Pike's hand. You are home. Out on the drive, a third Dorian is paying a taxi."
-    :divided => "The lawyer asks which of you is Dorian Vale. {believers} point at you. That leaves {doubters}, studying the carpet. The will is contested, and you are to share a bathroom with the other Dorian for six more seasons."
+    :embraced => """
+      The lawyer asks which of you is Dorian Vale, and five fingers point at you. The other Dorian
+      makes for the French windows, where his sideburns come off in Mrs. Pike's hand. You are
+      home. Out on the drive, a third Dorian is paying a taxi.
+      """
+    :divided => """
+      The lawyer asks which of you is Dorian Vale. {believers} point at you. That leaves
+      {doubters}, studying the carpet. The will is contested, and you are to share a bathroom with
+      the other Dorian for six more seasons.
+      """
     :cast_out => {
       support = if believers.is_empty() {
         "Nobody will meet your eye."
@@ -30,7 +38,11 @@ fn outcome(season: Game, ending: Ending) -> Text {
         "You have only {believers} on your side."
       }
 
-      "The lawyer asks which of you is Dorian Vale. {support} You make a scene, so Sven carries you to the gates, and the other Dorian gets the house by default. You swear to return, with yet another face."
+      """
+        The lawyer asks which of you is Dorian Vale. {support} You make a scene, so Sven carries
+        you to the gates, and the other Dorian gets the house by default. You swear to return,
+        with yet another face.
+        """
     }
   }
 }

@@ -9,9 +9,14 @@ pub fn Page.new() -> Page { Page {} }
 
 pub fn Page.line(edit self, text: Str = "") { @lines.push(text) }
 
-// Wraps the text after the label, and lines up its later rows with its first.
+// Wraps the text after the label, and lines up its later rows with its first. A line break
+// in the text is just a space.
 pub fn Page.paragraph(edit self, text: Str, label: Str = "") {
-  rows = wrapping.at_spaces(text, F64(width - label.size), word => F64(word.char_count()))
+  rows = wrapping.at_spaces(
+    text.replace("\n", " "),
+    F64(width - label.size),
+    word => F64(word.char_count()),
+  )
   for i, row in rows {
     @lines.push(if i == 0 { label + row } else { " ".repeat(label.size) + row })
   }
@@ -19,6 +24,6 @@ pub fn Page.paragraph(edit self, text: Str, label: Str = "") {
 
 test "a paragraph hangs from its label" {
   var page = Page.new()
-  page.paragraph("swan ".repeat(16), label: "  1. ")
+  page.paragraph("swan\n".repeat(16), label: "  1. ")
   expect page.lines == ["  1. " + "swan ".repeat(14) + "swan", "     swan"]
 }

@@ -13,17 +13,22 @@ pub fn opening(edit out: Page, seed: u32) {
   out.line()
   out.line("  \"The role of Dorian Vale will now be played by ... you.\"")
   out.line()
-  out.paragraph(
-    "In {past.vanishing_year} your yacht exploded. It is {past.homecoming_year}, the surgeons have done what they could, and you have come home to Vale Manor. So has another Dorian Vale. Father's will is to be read after episode {game.last_episode}, and you have until then to convince all five of your relatives."
-  )
+  out.paragraph("""
+    In {past.vanishing_year} your yacht exploded. It is {past.homecoming_year}, the surgeons
+    have done what they could, and you have come home to Vale Manor. So has another Dorian Vale.
+    Father's will is to be read after episode {game.last_episode}, and you have until then to
+    convince all five of your relatives.
+    """)
   out.line()
-  out.paragraph(
-    "Tell them things that no stranger could know. But secrets have got out while you were away, and anything that you say aloud may reach your rival."
-  )
+  out.paragraph("""
+    Tell them things that no stranger could know. But secrets have got out while you were away,
+    and anything that you say aloud may reach your rival.
+    """)
   out.line()
-  out.paragraph(
-    "Try \"family\" and \"memories augusta\". Then \"dig\" into a memory, or \"tell augusta\" one, by its number. \"help\" has the rules."
-  )
+  out.paragraph("""
+    Try "family" and "memories augusta". Then "dig" into a memory, or "tell augusta" one, by its
+    number. "help" has the rules.
+    """)
 }
 
 const command_help: List<(Text, Text)> = [
@@ -31,7 +36,10 @@ const command_help: List<(Text, Text)> = [
   ("wait", "Let the episode pass."),
   (
     "dig N",
-    "Have your detective find where memory N went while you were away. He takes {game.dig_allowance} cases, and no time.",
+    """
+      Have your detective find where memory N went while you were away. He takes
+      {game.dig_allowance} cases, and no time.
+      """,
   ),
   ("recall N", "Go over where memory N has been, as far as you know."),
   ("memories [NAME]", "List your memories, or those that could move one relative."),
@@ -44,17 +52,23 @@ pub fn help(edit out: Page) {
   for (usage, meaning) in command_help { out.paragraph(meaning, label: "  " + usage.pad_end(17)) }
   out.paragraph("Words can be shortened, so \"t a 3\" tells Augusta memory 3.", label: "  ")
   out.line()
-  out.paragraph(
-    "A memory moves only a relative who witnessed it or learned of it before you came home, and only the first time that either Dorian says it to them."
-  )
+  out.paragraph("""
+    A memory moves only a relative who witnessed it or learned of it before you came home, and
+    only the first time that either Dorian says it to them.
+    """)
   out.line()
-  out.paragraph(
-    "A SECRET is a memory with no way out, and earns {points_for(0)} trust. With one way out it earns {points_for(1)}, with two {points_for(2)}, with three {points_for(3)}, and then nothing. Each outsider, writing and publication that has it is a way out, and so is each time that it has been said aloud since you came home."
-  )
+  out.paragraph("""
+    A SECRET is a memory with no way out, and earns {points_for(0)} trust. With one way out it
+    earns {points_for(1)}, with two {points_for(2)}, with three {points_for(3)}, and then
+    nothing. Each outsider, writing and publication that has it is a way out, and so is each
+    time that it has been said aloud since you came home.
+    """)
   out.line()
-  out.paragraph(
-    "Your rival is judged in the same way, and what he earns comes off your trust. A relative is convinced for good once their trust is {game.trust_needed} and they have heard a secret from you."
-  )
+  out.paragraph("""
+    Your rival is judged in the same way, and what he earns comes off your trust. A relative is
+    convinced for good once their trust is {game.trust_needed} and they have heard a secret from
+    you.
+    """)
 }
 
 pub fn house(edit out: Page, season: Game) {
@@ -161,9 +175,11 @@ pub fn family(edit out: Page, season: Game) {
   }
 
   out.line()
-  out.paragraph(
-    "Mrs. Pike the housekeeper, Dr. Lazlo, Sven the chauffeur and Madame Zora the medium are outsiders. One who is in earshot becomes another way out, and will probably run to your rival."
-  )
+  out.paragraph("""
+    Mrs. Pike the housekeeper, Dr. Lazlo, Sven the chauffeur and Madame Zora the medium are
+    outsiders. One who is in earshot becomes another way out, and will probably run to your
+    rival.
+    """)
 }
 
 fn memory_row(edit out: Page, index: Int, words: Str, known: Recollection) {
