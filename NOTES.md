@@ -12,6 +12,27 @@
 2. No relative is moved twice by the same memory.
 3. The rival only says what reached him by a recorded route, which leads back to a witness.
 4. A relative who doubts a memory names a way that a stranger really could have learned it.
-5. A memory is never worth more for having more ways out, and only one with no way out settles it.
+5. A memory is never worth more for having more ways out, and nobody is convinced without one that
+   has none.
 6. Every relative starts with a secret of their own that I could convince them with.
-7. A typing mistake, or looking something up, never costs me an episode.
+7. A line that the game refuses, or looking something up, never costs me an episode.
+
+## Other rules
+- The relatives know the whole record, apart from what the rival has learned.
+- The player knows a memory's history up to 1967. The rest is shown after a dig, or once either
+  claimant has put the memory to a relative who can check it.
+- A doubtful relative names the three oldest ways out, and counts any others.
+- Everyone in a room judges a memory before that telling counts as a way out. An outsider in earshot
+  then becomes a further one.
+- Telling a memory to someone who can't check it still takes the episode, and may still leak.
+- The rival begins with all that was published, all that one outsider knows, and one relative's
+  papers. After that he learns only from those who hear the player, before his move in that episode.
+- The chance that a hearer tells him is 5% for Augusta, 20% for Delphine, 35% for Everett, 50% for
+  Conrad, 70% for an outsider and 80% for Blanche.
+- The rival says whatever would earn him most, and stays silent if nothing would earn anything.
+- A convinced relative leaves the stage. Asking for them is refused, and so is digging into a memory
+  whose history is known.
+- Three or four convinced relatives get a gentler ending than fewer do, but it's still a loss. Every
+  ending shows the route of each memory that the rival used.
+- The game isn't saved. It exits with 0 on a win, a loss, `quit` or the end of the input, with 1 if
+  the input can't be read, and with 2 for a bad option.
