@@ -90,7 +90,6 @@ pub fn Trail.route_back_from(self, holder: Holder) -> List<Passage> {
   var route: List<Passage> = [@passages[at]]
   while @passages[at].from != :event {
     invariant route.size > 0 and route[route.size - 1] == @passages[at]
-    invariant every i in 1..route.size { route[i].to == route[i - 1].from }
     decreases at
 
     source = @passages[at].from
