@@ -127,6 +127,38 @@ test "anything said aloud may reach the rival, above all through a gossip or a b
   expect 120 < leak_count(Gathering { ..alone, bystander: :housekeeper }) < 165
 }
 
+test "a memory that the listener can't check still takes the episode, and may still leak" {
+  var leaks = 0
+  for seed in 0..200 {
+    var game = Game {
+      memories: [Memory { ..secret(), testimony: Testimony.new(Trail.new(1960)) }],
+      rng: random.new(seed),
+    }
+
+    expect game.tell_only([:conrad], 0).yours is some(talk)
+      and talk.reactions[0].verdict == :cannot_check
+    expect game.episode == 2
+    if game.memories[0].testimony.trail.has_reached(:claimant(:rival)) { leaks += 1 }
+  }
+
+  expect 80 < leaks < 120
+}
+
+test "the rival can use a leak in the very episode of it" {
+  var leaks = 0
+  for seed in 0..20 {
+    gossip = Gathering { room: :library, relatives: [:blanche], bystander: none }
+    elsewhere = Gathering { room: :crypt, relatives: [:augusta], bystander: none }
+    var game = Game { memories: [secret()], gatherings: [elsewhere, gossip], rng: random.new(seed) }
+    _ = game.play(:tell(:blanche, 0))
+    has_leaked = game.memories[0].testimony.trail.has_reached(:claimant(:rival))
+    expect game.standing(:augusta).trust == if has_leaked { -3 } else { 0 }
+    if has_leaked { leaks += 1 }
+  }
+
+  expect 0 < leaks < 20
+}
+
 test "the detective takes five cases, and none that is already solved" {
   var game = Game.new(1)
   for memory in 0..5 {

@@ -1,4 +1,5 @@
 // Whole seasons, played by stand-ins who see only what a player sees.
+import random { Rng }
 import ./cast { Claimant, Gathering, Holder, Relative }
 import ./game { Conversation, Game, Move }
 
@@ -49,6 +50,27 @@ fn choose_move(season: Game, style: Style) -> Move {
   }
 
   best
+}
+
+// Returns a line from a player who is good at times, but also blurts things out and repeats what
+// has been said. That takes a season through every kind of verdict, for both claimants.
+pub fn erratic_line(season: Game, edit rng: Rng) -> Text {
+  listener = Relative.all[rng.below(5)].name
+  anything = rng.below(season.memories.size)
+  var said = List<Int>()
+  for i, memory in season.memories {
+    if not memory.testimony.hearings.is_empty() { said.push(i) }
+  }
+
+  match rng.below(10) {
+    0 => "dig {anything + 1}"
+    1 | 2 => "tell {listener} {anything + 1}"
+    3 | 4 => "tell {listener} {(rng.choice(said) else anything) + 1}"
+    else => match choose_move(season, :careful) {
+      :tell(relative, memory) => "tell {relative.name} {memory + 1}"
+      :wait => "wait"
+    }
+  }
 }
 
 fn wins(style: Style, seasons: Int) -> Int {
