@@ -170,3 +170,7 @@ test "the detective takes five cases, and none that is already solved" {
   expect game.dig(5) fails :none_left
   expect not game.recall(5).is_complete and game.episode == 1
 }
+
+pub fn with_memories(game: Game, memories: [Memory]) -> Game {
+  Game { ..game, memories: copy memories }
+}

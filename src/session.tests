@@ -1,4 +1,7 @@
+import random
 import ./commands { Verb }
+import ./seasons { erratic_line }
+import ./worlds { Rewrite, other_world }
 
 fn start(seed: u32) -> Session {
   var out = Page.new()
@@ -80,4 +83,42 @@ test "digging reveals a memory's missing years, and takes no episode" {
   expect report.ends_with(show.answer("recall {leaky + 1}"))
   expect show.answer("dig {leaky + 1}").starts_with("You already know")
   expect show.season.episode == 1 and show.season.digs_left() == 4
+}
+
+fn lookups() -> List<Text> {
+  var lines: List<Text> = ["look", "family", "help", "memories"]
+  for relative in Relative.all { lines.push("memories {relative.name}") }
+  for number in 1..=24 { lines.push("recall {number}") }
+  lines
+}
+
+// Returns the memories that were said aloud or dug into by this line, which led from one season to
+// the other.
+fn touched_by(line: Str, before: Game, after: Game) -> List<Int> {
+  var touched = List<Int>()
+  for i, memory in after.memories {
+    was_dug = line == "dig {i + 1}" and after.digs_left() < before.digs_left()
+    if was_dug or memory != before.memories[i] { touched.push(i) }
+  }
+
+  touched
+}
+
+test "no answer depends on the missing years, or on what the rival has learned" (seed: u32) {
+  var show = start(seed), rng = random.new(seed), dug = List<Int>()
+  while not show.is_over() {
+    before = show.season
+    var twin = Session { season: other_world(before, Rewrite { dug }, edit rng) }
+    expect twin.season.memories != before.memories
+    for lookup in lookups() { expect twin.answer(lookup) == show.answer(lookup) }
+
+    // A move or a dig may only give away something about the memories that it touches.
+    line = erratic_line(before, edit rng)
+    answer = show.answer(line)
+    spared = touched_by(line, before, show.season)
+    rewrite = Rewrite { dug, spared, rival_may_learn: show.season.episode == before.episode }
+    twin = Session { season: other_world(before, rewrite, edit rng) }
+    expect twin.answer(line) == answer
+    if line.starts_with("dig") { dug.extend(spared) }
+  }
 }

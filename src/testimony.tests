@@ -57,3 +57,5 @@ test "the rival can spend a leaked secret before the player does" {
   expect detail.say(rivals, [:augusta], none)[0].verdict == :doubtful([:scene(first)])
   expect detail.verdict(:augusta) == :heard_before(rivals)
 }
+
+pub fn with_trail(detail: Testimony, trail: Trail) -> Testimony { Testimony { ..detail, trail } }
