@@ -3,8 +3,8 @@ import ./cast { Claimant, Gathering, Holder }
 import ./game { Conversation, Episode, Reaction }
 import ./page { Page }
 import ./parts { part_of }
-import ./past { Memory }
-import ./trail { Trail }
+import ./trail { Passage }
+import ./view { KnownMemory }
 import ./wording { Voice, capitalized, names_of, signed }
 
 // A relative names this many ways out, and only counts the rest.
@@ -16,7 +16,7 @@ const idle_rival: List<Text> = [
   "the other Dorian polishes a glass, and holds it against a wall. Nothing yet.",
 ]
 
-pub fn narrate(edit out: Page, memories: [Memory], number: Int, episode: Episode) {
+pub fn narrate(edit out: Page, memories: [KnownMemory], number: Int, episode: Episode) {
   if episode.yours is some(talk) {
     out.paragraph("You find {company(talk.gathering)}.")
     conversation(edit out, memories[talk.memory], number, :you, talk)
@@ -41,7 +41,7 @@ fn company(gathering: Gathering) -> Text {
 
 fn conversation(
   edit out: Page,
-  memory: Memory,
+  memory: KnownMemory,
   episode: Int,
   speaker: Claimant,
   talk: Conversation,
@@ -54,7 +54,7 @@ fn conversation(
     speech(
       edit out,
       reaction.listener.title.upper_ascii(),
-      reply(voice, memory.testimony.trail, episode, reaction),
+      reply(voice, memory.recollection.passages, episode, reaction),
     )
     speech(edit out, "", "[{tally(speaker, talk.memory, reaction)}]")
     if reaction.standing.is_convinced() {
@@ -71,7 +71,7 @@ fn speech(edit out: Page, name: Str, words: Str) {
   out.paragraph(words, label: "  " + name.pad_end(10))
 }
 
-fn reply(voice: Voice, record: Trail, episode: Int, reaction: Reaction) -> Text {
+fn reply(voice: Voice, record: [Passage], episode: Int, reaction: Reaction) -> Text {
   part = part_of(reaction.listener)
   match reaction.verdict {
     :certain => part.amazed[episode % part.amazed.size]
@@ -86,11 +86,11 @@ fn reply(voice: Voice, record: Trail, episode: Int, reaction: Reaction) -> Text 
   }
 }
 
-fn objections(voice: Voice, record: Trail, ways: [Holder]) -> Text {
+fn objections(voice: Voice, record: [Passage], ways: [Holder]) -> Text {
   var sentences = List<Text>()
   for way in ways.first_items(ways_named) {
     passage =
-      record.passages.first_where(each => each.to == way) else panic("a way is in the record")
+      record.first_where(each => each.to == way) else panic("a doubt uncovers the whole record")
     sentences.push("{capitalized(voice.passage(passage))}.")
   }
 

@@ -1,4 +1,7 @@
+import ./past
+import ./recollection { Recollection }
 import ./testimony { Testimony, Verdict }
+import ./trail { Trail }
 
 // Returns what Blanche says, on one line, about a detail that she passed to each of these.
 fn blanche_on(ways: [Holder], speaker: Claimant, trust: Int) -> Text {
@@ -7,8 +10,14 @@ fn blanche_on(ways: [Holder], speaker: Claimant, trust: Int) -> Text {
   for way in ways { record.pass(:relative(:blanche), way, :year(1970)) }
 
   event = past.Event { title: "Your duel", year: 1960, relatives: [:blanche], outsider: none }
-  memory = Memory { event, words: "I ducked.", testimony: Testimony.new(record) }
-  verdict = memory.testimony.verdict(:blanche)
+  detail = Testimony.new(record)
+  memory = KnownMemory {
+    event,
+    words: "I ducked.",
+    recollection: Recollection.new(detail, was_dug: true),
+  }
+
+  verdict = detail.verdict(:blanche)
   standing = game.Standing { trust, has_heard_secret: verdict is :certain }
   talk = Conversation {
     memory: 0,
@@ -61,6 +70,6 @@ test "a relative who has heard it before says from whom" {
     standing: game.Standing {},
   }
 
-  expect reply(Voice { speaker: :augusta }, Trail.new(1960), 2, reaction)
+  expect reply(Voice { speaker: :augusta }, [], 2, reaction)
     == "I am old, not deaf. Your competition told me that in the family crypt."
 }

@@ -1,5 +1,4 @@
-// What the player knows of a detail's trail. The lists and hints that are shown in play come from
-// here, so that they can't give away the twenty missing years.
+// What the player knows of a detail's trail, which may leave out the twenty missing years.
 import ./cast { Holder, Relative, is_exposed }
 import ./past
 import ./testimony { Testimony }

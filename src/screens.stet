@@ -1,11 +1,12 @@
 // What the player can look at between episodes.
 import ./cast { Relative }
-import ./game { Game }
+import ./game
 import ./page { Page }
 import ./parts { part_of }
 import ./past { Event }
 import ./recollection { Recollection }
 import ./testimony { points_for }
+import ./view { View }
 import ./wording { capitalized, listed, names_of, narrator }
 
 pub fn opening(edit out: Page, seed: u32) {
@@ -71,9 +72,9 @@ pub fn help(edit out: Page) {
     """)
 }
 
-pub fn house(edit out: Page, season: Game) {
-  out.line("=== EPISODE {season.episode} OF {game.last_episode} ".pad_end(page.width, '='))
-  for gathering in season.gatherings {
+pub fn house(edit out: Page, view: View) {
+  out.line("=== EPISODE {view.episode} OF {game.last_episode} ".pad_end(page.width, '='))
+  for gathering in view.gatherings {
     earshot = if gathering.bystander is some(outsider) {
       ", with {outsider.title} in earshot"
     } else {
@@ -81,22 +82,22 @@ pub fn house(edit out: Page, season: Game) {
     }
 
     out.line("{capitalized(gathering.room.place)}{earshot}:")
-    for relative in gathering.relatives { prospects(edit out, season, relative) }
+    for relative in gathering.relatives { prospects(edit out, view, relative) }
   }
 
-  convinced = Relative.all.filter(relative => season.is_convinced(relative))
+  convinced = Relative.all.filter(relative => view.standing(relative).is_convinced())
   if not convinced.is_empty() { out.line("Convinced: {names_of(convinced)}.") }
-  out.line("Digs left: {season.digs_left()}.")
+  out.line("Digs left: {view.digs_left}.")
 }
 
-fn prospects(edit out: Page, season: Game, relative: Relative) {
-  standing = season.standing(relative)
+fn prospects(edit out: Page, view: View, relative: Relative) {
+  standing = view.standing(relative)
   need = if standing.has_heard_secret { "has heard a secret" } else { "needs a secret" }
   out.line("  {relative.title.pad_end(10)}trust {standing.trust} of {game.trust_needed}, {need}")
 
   var secrets = List<Text>(), hopes = List<Text>(), leaked = List<Text>()
-  for memory in 0..season.memories.size {
-    known = season.recall(memory)
+  for i, memory in view.memories {
+    known = memory.recollection
     if not known.audience.has(relative) or known.best_points() == 0 { continue }
     edit group = if known.best_points() < points_for(0) {
       leaked
@@ -106,7 +107,7 @@ fn prospects(edit out: Page, season: Game, relative: Relative) {
       hopes
     }
 
-    group.push("{memory + 1}")
+    group.push("{i + 1}")
   }
 
   var groups = List<Text>()
@@ -120,10 +121,10 @@ fn prospects(edit out: Page, season: Game, relative: Relative) {
 }
 
 // Lists every memory, or just those that the player knows could move this relative.
-pub fn memories(edit out: Page, season: Game, listener: Relative?) {
+pub fn memories(edit out: Page, view: View, listener: Relative?) {
   var heading: Text? = none
-  for i, memory in season.memories {
-    known = season.recall(i)
+  for i, memory in view.memories {
+    known = memory.recollection
     if listener is some(relative) and not known.audience.has(relative) { continue }
     if heading != memory.event.title {
       heading = memory.event.title
@@ -141,9 +142,9 @@ pub fn memories(edit out: Page, season: Game, listener: Relative?) {
 }
 
 // Shows one memory's trail, as far as the player knows it.
-pub fn history(edit out: Page, season: Game, index: Int) {
-  memory = season.memories[index]
-  known = season.recall(index)
+pub fn history(edit out: Page, view: View, index: Int) {
+  memory = view.memories[index]
+  known = memory.recollection
   event_heading(edit out, memory.event)
   memory_row(edit out, index, memory.words, known)
 
@@ -163,12 +164,12 @@ pub fn history(edit out: Page, season: Game, index: Int) {
   }
 }
 
-pub fn family(edit out: Page, season: Game) {
+pub fn family(edit out: Page, view: View) {
   for relative in Relative.all {
-    state = if season.is_convinced(relative) {
+    state = if view.standing(relative).is_convinced() {
       "Convinced."
     } else {
-      "Trust {season.standing(relative).trust}."
+      "Trust {view.standing(relative).trust}."
     }
 
     out.paragraph("{part_of(relative).sketch} {state}", label: "  {relative.title.pad_end(10)}")

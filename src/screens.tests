@@ -1,3 +1,5 @@
+import ./game { Game }
+
 fn shown(draw: fn(edit Page)) -> List<Text> {
   var out = Page.new()
   draw(edit out)
@@ -6,7 +8,7 @@ fn shown(draw: fn(edit Page)) -> List<Text> {
 
 test "the house shows each relative once, under their room" {
   season = Game.new(1)
-  lines = shown((edit out) => house(edit out, season))
+  lines = shown((edit out) => house(edit out, View.new(season)))
   expect lines[0].starts_with("=== EPISODE 1 OF 12 ===")
   for relative in Relative.all {
     row = "  {relative.title.pad_end(10)}trust 0 of 7, needs a secret"
@@ -18,11 +20,11 @@ test "the house shows each relative once, under their room" {
 
 test "no list says which memories are secrets until the player has found out" (seed: u32) {
   season = Game.new(seed)
-  rows =
-    shown((edit out) => memories(edit out, season, none)).filter(line => line.contains("(worth"))
+  rows = shown((edit out) => memories(edit out, View.new(season), none))
+    .filter(line => line.contains("(worth"))
   expect rows.size == 24 and rows.all(row => row.contains("?)"))
 
-  text = shown((edit out) => house(edit out, season)).join("\n")
+  text = shown((edit out) => house(edit out, View.new(season))).join("\n")
   expect text.count("secret:") == text.count("maybe secret:")
 }
 
@@ -31,10 +33,10 @@ test "a memory drops off a relative's list once they have heard it" {
   memory =
     season.memories.find_where(each => each.event.relatives == [:augusta]) else panic("no memory")
   words = season.memories[memory].words
-  expect shown((edit out) => memories(edit out, season, :augusta))
+  expect shown((edit out) => memories(edit out, View.new(season), :augusta))
     .any(line => line.ends_with(words))
 
   _ = season.play(:tell(:augusta, memory))
-  expect not shown((edit out) => memories(edit out, season, :augusta))
+  expect not shown((edit out) => memories(edit out, View.new(season), :augusta))
     .any(line => line.ends_with(words))
 }

@@ -6,6 +6,7 @@ import ./finale
 import ./game { Game, Move }
 import ./page { Page }
 import ./screens
+import ./view { View }
 import ./wording { names_of }
 
 pub type Session { pub readonly season: Game, has_quit: Bool = false }
@@ -14,7 +15,7 @@ pub fn Session.new(seed: u32, edit out: Page) -> Session {
   season = Game.new(seed)
   screens.opening(edit out, seed)
   out.line()
-  screens.house(edit out, season)
+  screens.house(edit out, View.new(season))
   Session { season }
 }
 
@@ -31,10 +32,10 @@ pub fn Session.respond(edit self, line: Str, edit out: Page) {
   match command {
     :play(move) => @play(move, edit out)
     :dig(memory) => @dig(memory, edit out)
-    :recall(memory) => screens.history(edit out, @season, memory)
-    :family => screens.family(edit out, @season)
-    :memories(listener) => screens.memories(edit out, @season, listener)
-    :look => screens.house(edit out, @season)
+    :recall(memory) => screens.history(edit out, View.new(@season), memory)
+    :family => screens.family(edit out, View.new(@season))
+    :memories(listener) => screens.memories(edit out, View.new(@season), listener)
+    :look => screens.house(edit out, View.new(@season))
     :help => screens.help(edit out)
     :quit => {
       @has_quit = true
@@ -64,7 +65,7 @@ fn Session.dig(edit self, memory: Int, edit out: Page) {
 
   out.line("Your detective slides an envelope across the table. Digs left: {@season.digs_left()}.")
   out.line()
-  screens.history(edit out, @season, memory)
+  screens.history(edit out, View.new(@season), memory)
 }
 
 fn Session.play(edit self, move: Move, edit out: Page) {
@@ -76,11 +77,11 @@ fn Session.play(edit self, move: Move, edit out: Page) {
     return
   }
 
-  drama.narrate(edit out, @season.memories, number, episode)
+  drama.narrate(edit out, View.new(@season).memories, number, episode)
   out.line()
   if @season.ending() is some(ending) {
     finale.narrate(edit out, @season, ending)
   } else {
-    screens.house(edit out, @season)
+    screens.house(edit out, View.new(@season))
   }
 }
