@@ -5,6 +5,9 @@ import ./page { Page }
 import ./wording { capitalized, names_of, narrator }
 
 pub fn narrate(edit out: Page, season: Game, ending: Ending) {
+  // This shows what was hidden, so it has to wait until the season is over.
+  proved require season.ending() == ending
+
   out.line("=== THE READING OF THE WILL ".pad_end(page.width, '='))
   out.paragraph(outcome(season, ending))
   out.line()

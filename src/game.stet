@@ -1,7 +1,7 @@
 // The season: who is where in each episode, what gets said, and whom the family believes.
 import random { Rng }
 import ./cast { Claimant, Gathering, Outsider, Relative, Room, Scene }
-import ./recollection { Recollection }
+import ./recollection { Recollection, is_uncovered }
 import ./past { Memory }
 import ./rival
 import ./testimony { Hearing, Verdict }
@@ -35,7 +35,7 @@ pub type Game {
   pub readonly memories: List<Memory>,
   pub readonly episode: Int = 1,
   pub readonly gatherings: List<Gathering> = [],
-  dug: List<Int> = [],
+  pub readonly dug: List<Int> = [],
   rng: Rng,
 }
 
@@ -47,7 +47,32 @@ pub fn Game.new(seed: u32) -> Game {
   game
 }
 
+// What a hearing does to this relative's trust in the player.
+pub spec fn swing(hearing: Hearing, relative: Relative) -> Int {
+  if hearing.listener != relative { return 0 }
+  if hearing.scene.speaker == :you { hearing.verdict.points() } else { -hearing.verdict.points() }
+}
+
+pub spec fn trust_from(hearings: [Hearing], relative: Relative) -> Int {
+  hearings.sum(hearing => swing(hearing, relative))
+}
+
+pub spec fn trust_in(memories: [Memory], relative: Relative) -> Int {
+  memories.sum(memory => trust_from(memory.testimony.hearings, relative))
+}
+
+pub spec fn made_certain(hearings: [Hearing], relative: Relative) -> Bool {
+  any hearing in hearings { hearing.listener == relative and hearing.verdict is :certain }
+}
+
+pub spec fn had_secret(memories: [Memory], relative: Relative) -> Bool {
+  any memory in memories { made_certain(memory.testimony.hearings, relative) }
+}
+
 pub fn Game.standing(self, relative: Relative) -> Standing {
+  claim result.trust == trust_in(@memories, relative)
+  claim result.has_heard_secret == had_secret(@memories, relative)
+
   var standing = Standing {}
   for memory in @memories {
     for hearing in memory.testimony.hearings {
@@ -86,7 +111,9 @@ pub fn Game.digs_left(self) -> Int { dig_allowance - @dug.size }
 pub fn Game.dig(edit self, memory: Int) {
   require 0 <= memory < @memories.size
   claim identical(self, Game { ..old self, dug: @dug })
-  claim if fails { @dug == old @dug }
+  claim @dug == if fails { old @dug } else { old @dug + [memory] }
+  claim fails
+    == (is_uncovered(@memories[memory].testimony, (old @dug).has(memory)) or old @dug.size == 5)
 
   if @recall(memory).is_complete { fail DigRefusal.already_known }
   if @digs_left() == 0 { fail DigRefusal.none_left }

@@ -12,8 +12,24 @@ pub data Recollection {
   audience: List<Relative>,
 }
 
+// A dig uncovers the missing years, and so does putting the memory to a relative who can check it.
+pub spec fn is_uncovered(detail: Testimony, was_dug: Bool) -> Bool {
+  was_dug or any hearing in detail.hearings { detail.trail.can_check(hearing.listener) }
+}
+
+// The trail without what the rival has learned, and without the missing years unless it's
+// uncovered.
+pub spec fn visible_part(passages: [Passage], uncovered: Bool) -> [Passage] {
+  passages.filter(passage => {
+    passage.to != :claimant(:rival)
+      and (uncovered or not (passage.when is :year(year) and year >= 1967))
+  })
+}
+
 pub fn Recollection.new(detail: Testimony, was_dug: Bool) -> Recollection {
   claim every passage in result.passages { passage.to != :claimant(:rival) }
+  claim result.is_complete == is_uncovered(detail, was_dug)
+  claim result.passages == visible_part(detail.trail.passages, result.is_complete)
 
   // A relative who weighs a memory goes over its whole history out loud.
   is_complete = was_dug or detail.hearings.any(hearing => hearing.verdict is not :cannot_check)

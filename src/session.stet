@@ -6,7 +6,7 @@ import ./finale
 import ./game { Game, Move }
 import ./page { Page }
 import ./screens
-import ./view { View }
+import ./view { View, differ_only_in_hidden }
 import ./wording { names_of }
 
 pub type Session { pub readonly season: Game, has_quit: Bool = false }
@@ -84,4 +84,20 @@ fn Session.play(edit self, move: Move, edit out: Page) {
   } else {
     screens.house(edit out, View.new(@season))
   }
+}
+
+// Nothing calls this. It proves that a lookup or a mistake gets the same answer whatever is hidden.
+pub fn answers_alike(a: Session, b: Session, line: Str) -> Bool fails nothing {
+  proved require differ_only_in_hidden(a.season, b.season)
+  require not a.is_over() and not b.is_over()
+  claim result
+
+  proof view.view_hides(a.season, b.season)
+  command = commands.parse(line, a.season.memories.size) catch _ { :help }
+  if command is :play(_) | :dig(_) { return true }
+
+  var first = a, second = b, first_page = Page.new(), second_page = Page.new()
+  first.respond(line, edit first_page)
+  second.respond(line, edit second_page)
+  first_page.lines == second_page.lines
 }

@@ -35,6 +35,10 @@ pub type Testimony { pub readonly trail: Trail, pub readonly hearings: List<Hear
   claim every hearing in @hearings {
     if hearing.verdict.points() != 0 { @trail.can_check(hearing.listener) }
   }
+  // Only those who couldn't check it have said so.
+  claim every hearing in @hearings {
+    (hearing.verdict is :cannot_check) == not @trail.can_check(hearing.listener)
+  }
   // It has never moved a relative who had already heard it from either claimant.
   claim every i in 0..@hearings.size {
     every j in 0..i {

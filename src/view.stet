@@ -1,9 +1,10 @@
 // All that the player knows of a season. The screens and the narration are given this, and never
 // the game, so that they have nothing to give away.
 import ./cast { Gathering, Relative }
-import ./game { Game, Standing }
-import ./past { Event }
-import ./recollection { Recollection }
+import ./game { Game, Standing, had_secret, trust_in }
+import ./past { Event, Memory }
+import ./recollection { Recollection, is_uncovered, visible_part }
+import ./testimony { Testimony }
 
 pub data KnownMemory { event: Event, words: Text, recollection: Recollection }
 
@@ -17,6 +18,21 @@ pub data View {
 }
 
 pub fn View.new(season: Game) -> View {
+  claim result.episode == season.episode and result.gatherings == season.gatherings
+  claim result.digs_left == season.digs_left()
+  claim result.standings.size == Relative.all.size
+  claim every i, standing in result.standings {
+    standing.trust == trust_in(season.memories, Relative.all[i])
+      and standing.has_heard_secret == had_secret(season.memories, Relative.all[i])
+  }
+
+  claim result.memories.size == season.memories.size
+  claim every i, memory in result.memories {
+    memory.event == season.memories[i].event
+      and memory.words == season.memories[i].words
+      and memory.recollection == season.recall(i)
+  }
+
   var memories = List<KnownMemory>()
   for i, memory in season.memories {
     memories.push(KnownMemory {
@@ -36,3 +52,83 @@ pub fn View.new(season: Game) -> View {
 }
 
 pub fn View.standing(self, relative: Relative) -> Standing { @standings[Int(relative)] }
+
+// The same things have been said of both, and their trails differ only in what's hidden.
+pub spec fn seem_alike(a: Testimony, b: Testimony, was_dug: Bool) -> Bool {
+  a.hearings == b.hearings
+    and visible_part(a.trail.passages, is_uncovered(a, was_dug))
+      == visible_part(b.trail.passages, is_uncovered(a, was_dug))
+}
+
+// The seasons may differ in the years that haven't been uncovered, in what the rival has learned,
+// and in the luck that's still to come.
+pub spec fn differ_only_in_hidden(a: Game, b: Game) -> Bool {
+  a.episode == b.episode
+    and a.gatherings == b.gatherings
+    and a.dug == b.dug
+    and a.memories.size == b.memories.size
+    and every i in 0..a.memories.size {
+      a.memories[i].event == b.memories[i].event
+        and a.memories[i].words == b.memories[i].words
+        and seem_alike(a.memories[i].testimony, b.memories[i].testimony, a.dug.has(i))
+    }
+}
+
+pub proof fn recollection_hides(a: Testimony, b: Testimony, was_dug: Bool) {
+  require seem_alike(a, b, was_dug)
+  claim Recollection.new(a, was_dug) == Recollection.new(b, was_dug)
+}
+
+pub proof fn view_hides(a: Game, b: Game) {
+  require differ_only_in_hidden(a, b)
+  claim View.new(a) == View.new(b)
+
+  prove every i in 0..a.memories.size { a.recall(i) == b.recall(i) } by {
+    recollection_hides(a.memories[i].testimony, b.memories[i].testimony, a.dug.has(i))
+  }
+
+  prove every relative: Relative {
+    trust_in(a.memories, relative) == trust_in(b.memories, relative)
+  } by {
+    same_trust(a.memories, b.memories, relative)
+  }
+
+  prove every relative: Relative {
+    had_secret(a.memories, relative) == had_secret(b.memories, relative)
+  }
+
+  prove View.new(a).standings == View.new(b).standings
+  prove View.new(a).memories == View.new(b).memories
+}
+
+proof fn same_trust(a: [Memory], b: [Memory], relative: Relative) {
+  require a.size == b.size
+  require every i in 0..a.size { a[i].testimony.hearings == b[i].testimony.hearings }
+  claim trust_in(a, relative) == trust_in(b, relative)
+}
+
+// Nothing calls this. It proves that what's hidden doesn't decide whether a dig is refused, or why,
+// and that a dig uncovers no more than that one memory's missing years.
+pub fn digs_alike(a: Game, b: Game, memory: Int) -> ProofOnly<Bool> fails nothing {
+  require 0 <= memory < a.memories.size
+  proved require differ_only_in_hidden(a, b)
+  claim result
+
+  proof recollection_hides(
+    a.memories[memory].testimony,
+    b.memories[memory].testimony,
+    a.dug.has(memory),
+  )
+  var first = a, second = b
+  refusal = try_dig(edit first, memory)
+  if try_dig(edit second, memory) != refusal { return proof_only(false) }
+
+  spec shows_a_difference = refusal is none
+    and not seem_alike(a.memories[memory].testimony, b.memories[memory].testimony, was_dug: true)
+  proof_only(shows_a_difference or differ_only_in_hidden(first, second))
+}
+
+fn try_dig(edit season: Game, memory: Int) -> game.DigRefusal? {
+  season.dig(memory) catch refusal { return refusal }
+  none
+}
