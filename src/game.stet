@@ -5,6 +5,7 @@ import ./recollection { Recollection, is_uncovered }
 import ./past { Memory }
 import ./rival
 import ./testimony { Hearing, Verdict }
+import ./trail { was_secret_until }
 
 pub const last_episode = 12
 pub const trust_needed = 7
@@ -38,6 +39,12 @@ pub type Game {
   pub readonly dug: List<Int> = [],
   rng: Rng,
 }
+  // A convinced relative stays convinced.
+  claim every method {
+    every relative: Relative {
+      if believes(old @memories, relative) { believes(@memories, relative) }
+    }
+  }
 
 pub fn Game.new(seed: u32) -> Game {
   var rng = random.new(seed)
@@ -69,6 +76,10 @@ pub spec fn had_secret(memories: [Memory], relative: Relative) -> Bool {
   any memory in memories { made_certain(memory.testimony.hearings, relative) }
 }
 
+pub spec fn believes(memories: [Memory], relative: Relative) -> Bool {
+  trust_in(memories, relative) >= 7 and had_secret(memories, relative)
+}
+
 pub fn Game.standing(self, relative: Relative) -> Standing {
   claim result.trust == trust_in(@memories, relative)
   claim result.has_heard_secret == had_secret(@memories, relative)
@@ -89,10 +100,30 @@ pub fn Game.standing(self, relative: Relative) -> Standing {
   standing
 }
 
-pub fn Game.is_convinced(self, relative: Relative) -> Bool { @standing(relative).is_convinced() }
+pub fn Game.is_convinced(self, relative: Relative) -> Bool {
+  claim result == believes(@memories, relative)
+
+  // Nobody is convinced until the player has told them something that they could check, and that
+  // had no way out.
+  claim if result {
+    any memory in @memories {
+      any hearing in memory.testimony.hearings {
+        hearing.listener == relative
+          and hearing.scene.speaker == :you
+          and memory.testimony.trail.can_check(relative)
+          and was_secret_until(memory.testimony.trail.passages, hearing.scene)
+      }
+    }
+  }
+
+  @standing(relative).is_convinced()
+}
 
 // Returns none while the season is still running.
 pub fn Game.ending(self) -> Ending? {
+  claim (result == :embraced) == every relative: Relative { believes(@memories, relative) }
+  claim if result != :embraced { (result is none) == (@episode <= 12) }
+
   convinced = Relative.all.count(relative => @is_convinced(relative))
   if convinced == Relative.all.size { return :embraced }
   if @episode <= last_episode { return none }
@@ -158,6 +189,9 @@ fn Game.play_rival(edit self) -> Conversation? {
 fn Game.converse(edit self, speaker: Claimant, memory: Int, gathering: Gathering) -> Conversation {
   proved require 0 <= memory < @memories.size
   proved require @memories[memory].testimony.trail.has_reached(:claimant(speaker))
+  proved require if speaker == :rival {
+    every listener in gathering.relatives { not believes(@memories, listener) }
+  }
 
   scene = Scene { episode: @episode, speaker, room: gathering.room }
   edit detail = @memories[memory].testimony
@@ -165,6 +199,12 @@ fn Game.converse(edit self, speaker: Claimant, memory: Int, gathering: Gathering
   if not detail.trail.has_reached(:claimant(:rival))
       and rival.choose_informer(edit @rng, gathering) is some(informer) {
     detail.leak(scene, informer)
+  }
+
+  prove every relative: Relative {
+    if believes(old @memories, relative) { believes(@memories, relative) }
+  } by {
+    more_hearings_keep_belief(old @memories, @memories, memory, hearings, relative)
   }
 
   reactions = hearings.map(hearing => Reaction {
@@ -195,4 +235,26 @@ fn Game.gather(edit self) {
   }
 
   @gatherings.sort_by(gathering => Int(gathering.relatives[0]))
+}
+
+// Hearings that are added to one memory can only shake a relative if the rival is speaking to them.
+proof fn more_hearings_keep_belief(
+  before: [Memory],
+  after: [Memory],
+  at: Int,
+  added: [Hearing],
+  relative: Relative,
+) {
+  require 0 <= at < before.size and after == before.with_item_at(at, after[at])
+  require after[at].testimony.hearings == before[at].testimony.hearings + added
+  require every hearing in added {
+    hearing.listener != relative or hearing.scene.speaker == :you
+  }
+
+  require believes(before, relative)
+  claim believes(after, relative)
+
+  prove trust_from(added, relative) >= 0
+  prove trust_from(after[at].testimony.hearings, relative)
+    >= trust_from(before[at].testimony.hearings, relative)
 }

@@ -49,6 +49,7 @@ pub fn choose_plan(memories: [Memory], gatherings: [Gathering]) -> Plan? {
   claim if result is some(plan) {
     0 <= plan.memory < memories.size
       and memories[plan.memory].testimony.trail.has_reached(:claimant(:rival))
+      and gatherings.has(plan.gathering)
   }
 
   var best: Plan? = none, best_points = 0

@@ -1,6 +1,6 @@
 // What happens when a claimant offers a detail aloud, and how each relative judges it.
 import ./cast { Holder, Outsider, Relative, Scene, is_exposed }
-import ./trail { Trail }
+import ./trail { Trail, was_secret_until }
 
 pub type Verdict = cannot_check | heard_before(Scene) | doubtful(ways: List<Holder>) | certain
 
@@ -50,6 +50,10 @@ pub type Testimony { pub readonly trail: Trail, pub readonly hearings: List<Hear
   // It has never made anyone certain of the rival.
   claim every hearing in @hearings {
     if hearing.verdict is :certain { hearing.scene.speaker == :you }
+  }
+  // It has only made anyone certain while it had no way out.
+  claim every hearing in @hearings {
+    if hearing.verdict is :certain { was_secret_until(@trail.passages, hearing.scene) }
   }
 
 pub fn Testimony.new(trail: Trail) -> Testimony { Testimony { trail } }

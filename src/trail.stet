@@ -30,6 +30,13 @@ pub fn Trail.has_reached(self, holder: Holder) -> Bool {
   @passages.any(passage => passage.to == holder)
 }
 
+// The detail had no way out until it was said in this scene.
+pub spec fn was_secret_until(passages: [Passage], scene: Scene) -> Bool {
+  any i in 0..passages.size {
+    passages[i].to == :scene(scene) and every j in 0..i { not is_exposed(passages[j].to) }
+  }
+}
+
 // The family closes ranks against the rival, so he can only get a detail that is already out.
 pub fn Trail.can_pass(self, from: Holder, to: Holder) -> Bool {
   if to == :claimant(:rival) {
