@@ -46,7 +46,20 @@ pub type Game {
     }
   }
 
+pub spec fn is_on_stage(gatherings: [Gathering], relative: Relative) -> Bool {
+  any gathering in gatherings { gathering.relatives.has(relative) }
+}
+
+// Everyone who still needs convincing can be found in the house, and nobody else can.
+pub spec fn Game.is_staged(self) -> Bool {
+  every relative: Relative {
+    is_on_stage(@gatherings, relative) != believes(@memories, relative)
+  }
+}
+
 pub fn Game.new(seed: u32) -> Game {
+  claim result.is_staged() and result.episode == 1 and result.dug.is_empty()
+
   var rng = random.new(seed)
   memories = past.generate(edit rng)
   var game = Game { memories, rng }
@@ -159,6 +172,12 @@ pub fn Game.play(edit self, move: Move) -> Episode {
   // A move that's refused costs nothing.
   claim if fails { identical(self, old self) }
 
+  // Only asking for someone who has left the stage is refused. Any other move takes one episode.
+  claim fails == (move is :tell(listener, _) and not is_on_stage(old @gatherings, listener))
+  claim if succeeds {
+    @episode == old @episode + 1 and @dug == old @dug and @is_staged()
+  }
+
   yours: Conversation? = match move {
     :tell(listener, memory) => {
       gathering = @gatherings.first_where(each => each.relatives.has(listener))
@@ -218,6 +237,8 @@ fn Game.converse(edit self, speaker: Claimant, memory: Int, gathering: Gathering
 
 // Scatters the relatives around the house. Those who are convinced have nothing more to hear.
 fn Game.gather(edit self) {
+  claim @is_staged()
+
   var waiting = Relative.all.filter(relative => not @is_convinced(relative))
   var rooms = copy Room.all[..], outsiders = copy Outsider.all[..]
   @rng.shuffle(edit waiting)
@@ -226,6 +247,10 @@ fn Game.gather(edit self) {
 
   @gatherings.clear()
   while waiting.pop() is some(first) {
+    invariant every relative: Relative {
+      (waiting.has(relative) or is_on_stage(@gatherings, relative)) != believes(@memories, relative)
+    }
+
     var relatives: List<Relative> = [first]
     if @rng.below(100) < pair_percent and waiting.pop() is some(second) { relatives.push(second) }
     relatives.sort_by(relative => Int(relative))

@@ -1,15 +1,22 @@
 // Answers each line that the player types.
 import ./cast { Relative }
-import ./commands { Mistake }
+import ./commands { Command, Mistake }
 import ./drama
 import ./finale
-import ./game { Game, Move }
+import ./game { Game, Move, believes }
 import ./page { Page }
 import ./screens
 import ./view { View, differ_only_in_hidden }
 import ./wording { names_of }
 
 pub type Session { pub readonly season: Game, has_quit: Bool = false }
+  claim @season.is_staged()
+
+// Waiting and telling something to a relative who isn't convinced yet are all that take an episode.
+spec fn takes_an_episode(command: Command, season: Game) -> Bool {
+  command is :play(:wait)
+    or command is :play(:tell(listener, _)) and not believes(season.memories, listener)
+}
 
 pub fn Session.new(seed: u32, edit out: Page) -> Session {
   season = Game.new(seed)
@@ -23,6 +30,21 @@ pub fn Session.is_over(self) -> Bool { @has_quit or @season.ending() is not none
 
 pub fn Session.respond(edit self, line: Str, edit out: Page) {
   require not @is_over()
+
+  // A mistake, a lookup or a refused move leaves the season just as it was, and a dig takes no
+  // time.
+  claim if commands.parse(line, old @season.memories.size) fails _ { identical(self, old self) }
+  claim if commands.parse(line, old @season.memories.size) returns command {
+    if takes_an_episode(command, old @season) {
+      @season.episode == old @season.episode + 1
+    } else if command is :dig(_) {
+      @season.episode == old @season.episode
+        and @season.memories == old @season.memories
+        and @season.gatherings == old @season.gatherings
+    } else {
+      identical(@season, old @season)
+    }
+  }
 
   command = commands.parse(line, @season.memories.size) catch mistake {
     out.paragraph(advice(mistake, @season.memories.size))
