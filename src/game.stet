@@ -60,6 +60,10 @@ pub spec fn Game.is_staged(self) -> Bool {
 pub fn Game.new(seed: u32) -> Game {
   claim result.is_staged() and result.episode == 1 and result.dug.is_empty()
 
+  // Every relative starts with a secret of their own, which they haven't heard yet.
+  claim any positions: List<Int> { past.shares_out_secrets(result.memories, positions) }
+  claim every memory in result.memories { memory.testimony.hearings.is_empty() }
+
   var rng = random.new(seed)
   memories = past.generate(edit rng)
   var game = Game { memories, rng }

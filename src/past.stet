@@ -1,6 +1,6 @@
 // Generates a family's past: what happened, who was there, and how word got around.
 import random { Rng }
-import ./cast { Holder, Outsider, Publication, Relative }
+import ./cast { Holder, Outsider, Publication, Relative, is_exposed }
 import ./rival { Homework }
 import ./storylines { storylines }
 import ./testimony { Testimony }
@@ -38,8 +38,25 @@ fn pick<T: Copy>(edit rng: Rng, choices: [T]) -> T {
   choices[rng.below(choices.size)]
 }
 
+spec fn is_secret_of(record: Trail, relative: Relative) -> Bool {
+  record.can_check(relative) and every passage in record.passages { not is_exposed(passage.to) }
+}
+
+// The positions give each relative a different memory, which they can check and which has no way
+// out.
+pub spec fn shares_out_secrets(memories: [Memory], positions: [Int]) -> Bool {
+  positions.size == Relative.all.size and every i, at in positions {
+    0 <= at < memories.size
+      and is_secret_of(memories[at].testimony.trail, Relative.all[i])
+      and every j in 0..i { positions[j] != at }
+  }
+}
+
 // Returns the family's memories, oldest first.
 pub fn generate(edit rng: Rng) -> List<Memory> {
+  claim every memory in result { memory.testimony.hearings.is_empty() }
+  claim any positions: List<Int> { shares_out_secrets(result, positions) }
+
   var plots = copy storylines
   rng.shuffle(edit plots)
 
@@ -63,11 +80,17 @@ pub fn generate(edit rng: Rng) -> List<Memory> {
   homework = Homework { bribed: pick(edit rng, Outsider.all), robbed: pick(edit rng, Relative.all) }
   var memories = List<Memory>()
   for i, (event, words) in drafts {
+    invariant memories.size == i
+    invariant every k, at in secrets {
+      if at < i { is_secret_of(memories[at].testimony.trail, Relative.all[k]) }
+    }
+
     var record = spread(edit rng, event, stays_in_family: secrets.has(i))
     homework.study(edit record)
     memories.push(Memory { event, words, testimony: Testimony.new(record) })
   }
 
+  prove shares_out_secrets(memories, secrets)
   memories
 }
 
@@ -90,13 +113,32 @@ fn guest_lists(edit rng: Rng) -> List<(List<Relative>, Outsider?)> {
   lists
 }
 
+// The relative witnessed the event at this position, and no outsider did.
+spec fn could_stay_secret(events: [Event], at: Int, relative: Relative) -> Bool {
+  0 <= at < events.size and events[at].relatives.has(relative) and events[at].outsider is none
+}
+
 // Picks a different memory for each relative to have kept in the family, so that nobody is
 // impossible to convince. Takes each memory's event, and returns the memories' positions.
 fn choose_secrets(edit rng: Rng, events: [Event]) -> List<Int> {
+  claim result.size == Relative.all.size
+  claim every i, at in result {
+    could_stay_secret(events, at, Relative.all[i]) and every j in 0..i { result[j] != at }
+  }
+
   var secrets = List<Int>()
-  for relative in Relative.all {
+  for done, relative in Relative.all {
+    invariant secrets.size == done
+    invariant every i, at in secrets {
+      could_stay_secret(events, at, Relative.all[i]) and every j in 0..i { secrets[j] != at }
+    }
+
     var candidates = List<Int>()
     for i, event in events {
+      invariant every at in candidates {
+        could_stay_secret(events, at, relative) and not secrets.has(at)
+      }
+
       if event.relatives.has(relative) and event.outsider is none and not secrets.has(i) {
         candidates.push(i)
       }
@@ -110,6 +152,11 @@ fn choose_secrets(edit rng: Rng, events: [Event]) -> List<Int> {
 
 // Follows one detail from its event to the homecoming.
 fn spread(edit rng: Rng, event: Event, stays_in_family: Bool) -> Trail {
+  claim every relative in event.relatives { result.can_check(relative) }
+  claim if stays_in_family and event.outsider is none {
+    every passage in result.passages { not is_exposed(passage.to) }
+  }
+
   var record = Trail.new(event.year)
   for relative in event.relatives { record.pass(:event, :relative(relative), :year(event.year)) }
   if event.outsider is some(outsider) {

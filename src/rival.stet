@@ -44,6 +44,10 @@ pub fn choose_informer(edit rng: Rng, gathering: Gathering) -> Holder? {
 
 pub data Plan { memory: Int, gathering: Gathering }
 
+spec fn takings(memory: Memory, gathering: Gathering) -> Int {
+  gathering.relatives.sum(listener => memory.testimony.verdict(listener).points())
+}
+
 // Returns the most persuasive thing that he can say, or none if nothing would move anyone.
 pub fn choose_plan(memories: [Memory], gatherings: [Gathering]) -> Plan? {
   claim if result is some(plan) {
@@ -52,10 +56,38 @@ pub fn choose_plan(memories: [Memory], gatherings: [Gathering]) -> Plan? {
       and gatherings.has(plan.gathering)
   }
 
+  // Nothing that he knows would earn more anywhere, and he only speaks if it earns something.
+  spec earned = if result is some(plan) {
+    takings(memories[plan.memory], plan.gathering)
+  } else {
+    0
+  }
+
+  claim if result is not none { earned > 0 }
+  claim every memory in memories {
+    if memory.testimony.trail.has_reached(:claimant(:rival)) {
+      every gathering in gatherings { takings(memory, gathering) <= earned }
+    }
+  }
+
   var best: Plan? = none, best_points = 0
   for i, memory in memories {
+    invariant best_points
+      == if best is some(plan) { takings(memories[plan.memory], plan.gathering) } else { 0 }
+    invariant every earlier in memories[..i] {
+      if earlier.testimony.trail.has_reached(:claimant(:rival)) {
+        every gathering in gatherings { takings(earlier, gathering) <= best_points }
+      }
+    }
+
     if not memory.testimony.trail.has_reached(:claimant(:rival)) { continue }
-    for gathering in gatherings {
+    spec to_beat = best_points
+    for j, gathering in gatherings {
+      invariant best_points >= to_beat
+      invariant best_points
+        == if best is some(plan) { takings(memories[plan.memory], plan.gathering) } else { 0 }
+      invariant every earlier in gatherings[..j] { takings(memory, earlier) <= best_points }
+
       points = gathering.relatives.sum(listener => memory.testimony.verdict(listener).points())
       if points > best_points {
         best = Plan { memory: i, gathering }
