@@ -1,3 +1,7 @@
+import random
+import ./seasons { erratic_line }
+import ./session { Session }
+
 fn finale_of(season: Game, ending: Ending) -> Text {
   var out = Page.new()
   narrate(edit out, season, ending)
@@ -15,4 +19,34 @@ test "the finale gives a route for all that the rival said, and nothing else" (s
   expect text.contains("Nobody will meet your eye.")
   expect text.count("there in 19") == said.size and text.count(" in 1987.") == said.size
   for i, memory in season.memories { expect text.contains(memory.words) == said.has(i) }
+}
+
+test "every ending shows the whole route of each memory that the rival used" {
+  var endings = Set<Ending>()
+  for seed in 0..150 {
+    var out = Page.new(), rng = random.new(seed)
+    var show = Session.new(u32(seed), edit out)
+    while not show.is_over() {
+      out = Page.new()
+      show.respond(erratic_line(show.season, edit rng), edit out)
+    }
+
+    endings.add(show.season.ending() else panic("nobody quit"))
+    text = out.lines.join(" ").words().list().join(" ").cut_text("READING OF THE WILL").1 else ""
+    expect text.contains("You have won") == Relative.all.all(each => show.season.is_convinced(each))
+    for memory in show.season.memories {
+      was_used = memory.testimony.hearings.any(hearing => hearing.scene.speaker == :rival)
+      expect text.contains(memory.words) == was_used
+      if not was_used { continue }
+
+      var route = ""
+      for passage in memory.testimony.trail.route_back_from(:claimant(:rival)) {
+        route = " {capitalized(narrator.passage(passage))}.{route}"
+      }
+
+      expect text.contains("\"{memory.words}\"{route}")
+    }
+  }
+
+  expect endings.size == Ending.all.size
 }

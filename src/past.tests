@@ -53,3 +53,27 @@ test "the seed decides the past" {
   expect past_for(7) == past_for(7)
   expect past_for(7) != past_for(8)
 }
+
+// Says whether the rival knows just what the press, this outsider and this relative's papers had.
+fn explains_rival(memories: [Memory], bribed: Outsider, robbed: Relative) -> Bool {
+  sources: List<Holder> = [
+    :outsider(bribed),
+    :papers(robbed),
+    :press(:tattler),
+    :press(:confidential),
+    :press(:true_heirs),
+  ]
+  memories.all(memory => {
+    record = memory.testimony.trail
+    receipts = record.passages.filter(passage => passage.to == :claimant(:rival))
+    receipts.is_empty() != sources.any(source => record.has_reached(source))
+      and receipts.all(passage => sources.has(passage.from))
+  })
+}
+
+test "the rival begins with the press, one outsider and one relative's papers" (seed: u32) {
+  memories = past_for(seed)
+  expect Outsider.all.any(
+    bribed => Relative.all.any(robbed => explains_rival(memories, bribed, robbed))
+  )
+}

@@ -153,6 +153,38 @@ fn Model.follow(edit self, episode: Int, speaker: Claimant, talk: Conversation) 
   if talk.gathering.bystander is some(outsider) { account.ways.add(:outsider(outsider)) }
 }
 
+// Returns the most that the rival could earn in these rooms, with the memories that he has.
+fn Model.best_takings(self, season: Game, gatherings: [Gathering]) -> Int {
+  var best = 0
+  for i, memory in season.memories {
+    if not memory.testimony.trail.has_reached(:claimant(:rival)) { continue }
+    account = @accounts[i]
+    for gathering in gatherings {
+      moved = gathering.relatives.count(relative => {
+        account.checkers.has(relative)
+          and not account.heard_by.has(relative)
+          and not @is_convinced(relative)
+      })
+
+      best = max(best, moved * [5, 3, 2, 1, 0][min(account.ways.size, 4)])
+    }
+  }
+
+  best
+}
+
+// The rival has learned nothing but what the player said, from someone who was in the room.
+fn check_leaks(before: Game, after: Game, yours: Conversation?) {
+  for i, memory in after.memories {
+    for passage in memory.testimony.trail.passages[
+      before.memories[i].testimony.trail.passages.size..
+    ] {
+      if passage.to != :claimant(:rival) { continue }
+      expect yours is some(talk) and talk.memory == i and talk.gathering.has(passage.from)
+    }
+  }
+}
+
 type MemoryIndex = Int where 0 <= it < 24
 type Step = play_well | tell(Relative, MemoryIndex) | repeat(Relative) | wait
 
@@ -174,13 +206,22 @@ test "a whole season agrees with a plain account of the rules" (seed: u32, steps
 
     before = season
     episode = season.play(move)
+    check_leaks(before, season, episode.yours)
+    expect (episode.yours is none) == (move is :wait)
     if episode.yours is some(talk) {
+      expect move is :tell(listener, memory)
+        and talk.memory == memory
+        and talk.gathering.relatives.has(listener)
+      expect before.gatherings.has(talk.gathering)
       model.follow(before.episode, :you, talk)
       last_told = talk.memory
     }
 
+    trust_after_his_best = model.trust.sum() - model.best_takings(season, before.gatherings)
+    expect (episode.rivals is none) == (trust_after_his_best == model.trust.sum())
     if episode.rivals is some(talk) {
       model.follow(before.episode, :rival, talk)
+      expect model.trust.sum() == trust_after_his_best
 
       // He had it from his homework, or it was overheard when the player said it.
       route = season.memories[talk.memory].testimony.trail.route_back_from(:claimant(:rival))

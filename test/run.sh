@@ -32,5 +32,11 @@ expect_text 'You have lost, with 4 of 5 convinced after 12 episodes.'
 expect_text "isn't in the script"
 expect_text 'EPISODE 2 OF 12'
 
+# The end of the input is a normal exit, but input that can't be read isn't.
+"$PROGRAM" --seed 1 < /dev/null > out
+status=0
+"$PROGRAM" --seed 1 < . > out 2>&1 || status=$?
+[ "$status" = 1 ] || { echo "expected unreadable input to exit with 1, not $status"; exit 1; }
+
 "$PROGRAM" --help > out
 expect_text '--seed'
