@@ -4,6 +4,8 @@ import ./trail { Trail }
 
 // Everyone witnessed this memory, and Blanche passed it to each of these.
 fn memory_passed_to(holders: [Holder]) -> Memory {
+  require not holders.has(:claimant(:rival))
+
   var record = Trail.new(1960)
   for relative in Relative.all { record.pass(:event, :relative(relative), :year(1960)) }
   for holder in holders { record.pass(:relative(:blanche), holder, :year(1970)) }
