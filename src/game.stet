@@ -64,11 +64,24 @@ pub fn Game.new(seed: u32) -> Game {
   claim any positions: List<Int> { past.shares_out_secrets(result.memories, positions) }
   claim every memory in result.memories { memory.testimony.hearings.is_empty() }
 
+  // What each relative can check is worth enough to convince them.
+  claim every relative in Relative.all { trust_on_offer(result.memories, relative) >= 7 }
+
   var rng = random.new(seed)
-  memories = past.generate(edit rng)
+  var memories = past.generate(edit rng)
+
+  // A secret isn't enough by itself, and very rarely all else that a relative knows has got out.
+  while Relative.all.any(relative => trust_on_offer(memories, relative) < trust_needed) {
+    memories = past.generate(edit rng)
+  }
+
   var game = Game { memories, rng }
   game.gather()
   game
+}
+
+fn trust_on_offer(memories: [Memory], relative: Relative) -> Int {
+  memories.sum(memory => memory.testimony.verdict(relative).points())
 }
 
 // What a hearing does to this relative's trust in the player.

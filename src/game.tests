@@ -176,3 +176,35 @@ test "the detective takes five cases, and none that is already solved" {
 pub fn with_memories(game: Game, memories: [Memory]) -> Game {
   Game { ..game, memories: copy memories }
 }
+
+// Tells each relative their best memories, in a season in which the rival has nothing to say.
+fn check_anyone_can_be_convinced(seed: u32) {
+  for relative in Relative.all {
+    var game = Game.new(seed)
+    for edit memory in game.memories {
+      var record = Trail.new(memory.event.year)
+      for passage in memory.testimony.trail.passages[1..] {
+        if passage.to != :claimant(:rival) { record.pass(passage.from, passage.to, passage.when) }
+      }
+
+      memory.testimony = Testimony.new(record)
+    }
+
+    for _ in 0..3 {
+      if game.is_convinced(relative) { break }
+      best = game.memories.find_max_by(memory => memory.testimony.verdict(relative).points())
+        else panic("no memories")
+      _ = game.tell_only([relative], best)
+    }
+
+    expect game.is_convinced(relative)
+  }
+}
+
+test "left alone with any relative, the player can convince them" (seed: u32) {
+  check_anyone_can_be_convinced(seed)
+}
+
+test "season 15866077's first past, in which Conrad could only reach 6, isn't used" {
+  check_anyone_can_be_convinced(15866077)
+}
