@@ -297,6 +297,4 @@ proof fn more_hearings_keep_belief(
   claim believes(after, relative)
 
   prove trust_from(added, relative) >= 0
-  prove trust_from(after[at].testimony.hearings, relative)
-    >= trust_from(before[at].testimony.hearings, relative)
 }

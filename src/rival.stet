@@ -74,6 +74,8 @@ pub fn choose_plan(memories: [Memory], gatherings: [Gathering]) -> Plan? {
   for i, memory in memories {
     invariant best_points
       == if best is some(plan) { takings(memories[plan.memory], plan.gathering) } else { 0 }
+
+    // No memory so far would earn more than the best plan.
     invariant every earlier in memories[..i] {
       if earlier.testimony.trail.has_reached(:claimant(:rival)) {
         every gathering in gatherings { takings(earlier, gathering) <= best_points }
@@ -84,8 +86,6 @@ pub fn choose_plan(memories: [Memory], gatherings: [Gathering]) -> Plan? {
     spec to_beat = best_points
     for j, gathering in gatherings {
       invariant best_points >= to_beat
-      invariant best_points
-        == if best is some(plan) { takings(memories[plan.memory], plan.gathering) } else { 0 }
       invariant every earlier in gatherings[..j] { takings(memory, earlier) <= best_points }
 
       points = gathering.relatives.sum(listener => memory.testimony.verdict(listener).points())

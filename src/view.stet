@@ -2,7 +2,7 @@
 // the game, so that they have nothing to give away.
 import ./cast { Gathering, Relative }
 import ./game { Game, Standing, had_secret, trust_in }
-import ./past { Event, Memory }
+import ./past { Event }
 import ./recollection { Recollection, is_uncovered, visible_part }
 import ./testimony { Testimony }
 
@@ -83,28 +83,18 @@ pub proof fn view_hides(a: Game, b: Game) {
   require differ_only_in_hidden(a, b)
   claim View.new(a) == View.new(b)
 
+  // Each memory is recalled alike, and standings only depend on what has been said aloud.
   prove every i in 0..a.memories.size { a.recall(i) == b.recall(i) } by {
     recollection_hides(a.memories[i].testimony, b.memories[i].testimony, a.dug.has(i))
   }
 
   prove every relative: Relative {
     trust_in(a.memories, relative) == trust_in(b.memories, relative)
-  } by {
-    same_trust(a.memories, b.memories, relative)
   }
 
   prove every relative: Relative {
     had_secret(a.memories, relative) == had_secret(b.memories, relative)
   }
-
-  prove View.new(a).standings == View.new(b).standings
-  prove View.new(a).memories == View.new(b).memories
-}
-
-proof fn same_trust(a: [Memory], b: [Memory], relative: Relative) {
-  require a.size == b.size
-  require every i in 0..a.size { a[i].testimony.hearings == b[i].testimony.hearings }
-  claim trust_in(a, relative) == trust_in(b, relative)
 }
 
 // Nothing calls this. It proves that what's hidden doesn't decide whether a dig is refused, or why,
@@ -114,11 +104,6 @@ pub fn digs_alike(a: Game, b: Game, memory: Int) -> ProofOnly<Bool> fails nothin
   proved require differ_only_in_hidden(a, b)
   claim result
 
-  proof recollection_hides(
-    a.memories[memory].testimony,
-    b.memories[memory].testimony,
-    a.dug.has(memory),
-  )
   var first = a, second = b
   refusal = try_dig(edit first, memory)
   if try_dig(edit second, memory) != refusal { return proof_only(false) }
