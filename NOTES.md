@@ -6,6 +6,9 @@
   less, since saying it aloud has given a stranger one more way to know it.
 - Is a relative who can't check a memory "doubtful"? Here they aren't. They say that they can't
   tell, and name no way, because there may be none.
+- Does rule 6 promise that every season can be won? Here it doesn't. A secret earns 5 of the 7 trust
+  that's needed, so it promises each relative a secret, and enough other memories to reach 7 if the
+  rival kept out of it.
 
 ## Rules that must always hold
 1. A memory only persuades a relative who knew it before either claimant came home.
@@ -16,6 +19,9 @@
    has none.
 6. Every relative starts with a secret of their own that I could convince them with.
 7. A line that the game refuses, or looking something up, never costs me an episode.
+8. A convinced relative stays convinced.
+9. Nothing that I look up depends on the years that I haven't uncovered, or on what the rival has
+   learned.
 
 ## Other rules
 - The relatives know the whole record, apart from what the rival has learned.

@@ -38,21 +38,56 @@ said, if someone in the room carries it to him. A relative is convinced for good
 they have heard a secret. Convince all five to win.
 
 ## What's proved
-These hold for every memory, whatever is played (src/trail.stet and src/testimony.stet):
+The proofs are about calls that return. That the game never crashes is only tested.
+
+For every memory, whatever is played (src/trail.stet and src/testimony.stet):
 - It only ever earns points from a relative who is on record as having it before the homecoming.
   Hearing it from a claimant never makes a relative able to check it.
 - It earns nothing from a relative who has already heard it from either claimant.
 - The rival only says it if it reached him, and he is never a witness. Whoever passed it on had
   received it, and its route can be followed back to the event.
 - A doubtful verdict holds at least one way out. Each is on record, none is counted twice and none
-  is left out.
+  is left out. The words in which a relative names them are only tested.
 - A verdict is certain only if there is no way out, and is never certain when the rival speaks.
   More ways out are never worth more points.
 
+For every season (src/game.stet, src/past.stet, src/rival.stet and src/session.stet):
+- Each relative starts with a different memory that they can check and that has no way out.
+- A relative's trust is what the player has earned from them, less what the rival has.
+- They are convinced just when their trust is 7 or more and the player has told them something that
+  they could check, and that had no way out until he said it.
+- A convinced relative stays convinced. Each episode begins with all the others in the house, and
+  nobody who is convinced.
+- The season is won just when all five are convinced, and is otherwise over just after episode 12.
+- Waiting, or telling a memory to a relative who isn't convinced, is always accepted and takes one
+  episode. A mistake, a lookup or a refused move leaves the season as it was, and a dig takes no
+  episode. Which command a line stands for is only tested.
+- Of the rooms that he is offered, the rival picks the room and memory that earn him most, and is
+  silent just when nothing would earn anything. That he is offered every room is only tested.
+
+For any two seasons that differ only in the years that the player hasn't uncovered, and in what the
+rival has learned (src/view.stet and src/session.stet):
+- `look`, `memories`, `recall`, `family`, `help` and every mistake print the same lines.
+- A dig is refused in both or in neither, for the same reason, and uncovers no other memory.
+- The proof stops at what's printed after a dig or a move, which is only tested. What the rival
+  says does depend on what he has learned. The ending, which shows his sources, is proved to wait
+  until the season is over.
+
+## What's checked as it runs
+Each new past is checked to give every relative memories that are worth 7 trust in all, and is drawn
+again if it doesn't. That leaves out the rival and the number of episodes, so not every season is
+known to be winnable.
+
 ## What's only tested
-- Adding points up into trust, and who is convinced. Whole seasons are compared with a plain model.
-- That each generated past gives every relative a secret of their own.
-- What leaks and how often, the rival's choices, and what is hidden from the player.
-- All the wording, including how a relative names the ways out, and that mistakes cost no episode.
+- Which holders are ways out, the points for each number of them, and that a move tells the memory
+  that was asked for to everyone in that room. Whole seasons are compared with a plain model.
+- What relatives say, and to which claimant. Over whole seasons, each reply is compared word for
+  word with the record.
+- That what the screens show is true, and is all that the player knows, over whole seasons.
+- That a dig or a move prints the same whatever is hidden about the other memories. For a move, the
+  test lets the rival know less, but not more.
+- The rival's homework, and that he then learns only from those who hear the player. Each of the six
+  chances of a leak is measured to within half a percentage point.
+- How details spread through the past, the endings, the rest of the wording and the exit codes.
 - The difficulty. Over 200 seasons, a careful stand-in wins about two in three, and a careless one
-  hardly any. Not every season is known to be winnable.
+  hardly any.
