@@ -85,6 +85,13 @@ test "digging reveals a memory's missing years, and takes no episode" {
   expect show.season.episode == 1 and show.season.digs_left() == 4
 }
 
+test "a dig doesn't say that nobody talked, of a memory that the rival has bought" {
+  var show = start(0)
+  record = show.season.memories[7].testimony.trail
+  expect record.route_back_from(:claimant(:rival))[0].from is :outsider(_)
+  expect not show.answer("dig 8").contains("Nobody has ever breathed a word of it.")
+}
+
 fn lookups() -> List<Text> {
   var lines: List<Text> = ["look", "family", "help", "memories"]
   for relative in Relative.all { lines.push("memories {relative.name}") }
