@@ -22,11 +22,14 @@
 8. A convinced relative stays convinced.
 9. Nothing that I look up depends on the years that I haven't uncovered, or on what the rival has
    learned.
+10. What a screen tells me as a fact is true, even of what's hidden from me.
 
 ## Other rules
 - The relatives know the whole record, apart from what the rival has learned.
 - The player knows a memory's history up to 1967. The rest is shown after a dig, or once either
   claimant has put the memory to a relative who can check it.
+- A dig can't show whom the rival has paid. If an outsider witnessed a memory that went no further,
+  it says that they may have sold it to him, whether they did or not.
 - A doubtful relative names the three oldest ways out, and counts any others.
 - Everyone in a room judges a memory before that telling counts as a way out. An outsider in earshot
   then becomes a further one.

@@ -65,7 +65,11 @@ fn check_recall(edit show: Session, memory: Int, hint: Hint) {
   }
 
   if hint.is_sure and hint.history.is_empty() {
-    expected.add("Nobody has ever breathed a word of it. ")
+    if show.season.memories[memory].event.outsider is some(outsider) {
+      expected.add("It hasn't got around, but {outsider.title} may have sold it to your rival. ")
+    } else {
+      expected.add("Nobody has ever breathed a word of it. ")
+    }
   }
 
   if hint.points > 0 and not hint.audience.is_empty() {

@@ -156,7 +156,14 @@ pub fn history(edit out: Page, view: View, index: Int) {
   if not known.is_complete {
     out.line("      You don't know what became of it while you were away.")
   } else if later.is_empty() {
-    out.line("      Nobody has ever breathed a word of it.")
+    // Whom the rival has paid is hidden, so no outsider can be vouched for.
+    remark: Text = if memory.event.outsider is some(outsider) {
+      "It hasn't got around, but {outsider.title} may have sold it to your rival."
+    } else {
+      "Nobody has ever breathed a word of it."
+    }
+
+    out.paragraph(remark, label: "      ")
   }
 
   if not known.audience.is_empty() and known.best_points() > 0 {
