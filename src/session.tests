@@ -92,6 +92,29 @@ test "a dig doesn't say that nobody talked, of a memory that the rival has bough
   expect not show.answer("dig 8").contains("Nobody has ever breathed a word of it.")
 }
 
+fn season_with_delphine_convinced() -> Session {
+  var show = start(1)
+  for words in ["a 19", "b 4", "c 5", "d 8", "b 3", "d 16", "d 1"] {
+    _ = show.answer("tell {words}")
+  }
+
+  expect show.season.is_convinced(:delphine)
+  show
+}
+
+test "no memory is offered for a relative who has left the stage" {
+  var show = season_with_delphine_convinced()
+  expect show.answer("recall 15").ends_with("It could move Blanche.")
+  expect show.answer("dig 7").contains("(spent)")
+  expect show.answer("memories delphine").starts_with("Delphine is already convinced.")
+}
+
+test "a relative's list leaves out a memory that is worth nothing" {
+  var show = season_with_delphine_convinced()
+  expect show.answer("dig 24").contains("(worth 0)")
+  expect not show.answer("memories conrad").contains("(worth 0)")
+}
+
 fn lookups() -> List<Text> {
   var lines: List<Text> = ["look", "family", "help", "memories"]
   for relative in Relative.all { lines.push("memories {relative.name}") }
