@@ -162,6 +162,7 @@ pub fn Game.ending(self) -> Ending? {
 
 pub fn Game.recall(self, memory: Int) -> Recollection {
   require 0 <= memory < @memories.size
+  claim every relative in result.audience { not believes(@memories, relative) }
 
   Recollection.new(@memories[memory].testimony, was_dug: @dug.has(memory))
 }

@@ -1,6 +1,7 @@
 // Whatever a screen states as a fact has to be true of the whole game, including what's hidden.
 // These tests read the screens as a player would, and don't work out what they should say.
 import random
+import ./cast { Relative }
 import ./game { Game }
 import ./page { Page }
 import ./screens
@@ -36,6 +37,36 @@ test "a memory is only called unspoken if nobody but its witnesses has it" (seed
       history = shown((edit out) => screens.history(edit out, View.new(after_dig), i))
       if history.contains("Nobody has ever") {
         expect memory.testimony.trail.passages.all(passage => passage.from == :event)
+      }
+    }
+  }
+}
+
+// Makes the move on a copy of the season, and returns what it earns from this relative.
+fn earnings(season: Game, relative: Relative, memory: Int) -> Int {
+  var trial = copy season
+  episode = trial.play(:tell(relative, memory)) catch _ { return 0 }
+  talk = episode.yours else panic("the player has spoken")
+  talk.reactions.filter(each => each.listener == relative).sum(each => each.verdict.points())
+}
+
+test "a memory is offered for a relative just when telling it could move them" (seed: u32) {
+  for season in moments(seed) {
+    view = View.new(season)
+    lists = Relative.all.map(each => shown((edit out) => screens.memories(edit out, view, each)))
+    for i, memory in season.memories {
+      history = shown((edit out) => screens.history(edit out, view, i))
+      audience = history.cut_text("It could move").1 else ""
+      is_sure = not history.contains("?)")
+      for relative in Relative.all {
+        is_offered = lists[Int(relative)].contains(memory.words)
+        expect audience.contains(relative.title) == is_offered
+        if is_offered { expect not season.is_convinced(relative) }
+        if not is_sure { continue }
+
+        points = earnings(season, relative, i)
+        expect is_offered == (points > 0)
+        if is_offered { expect history.contains("(worth {points})") }
       }
     }
   }
