@@ -41,6 +41,9 @@
 - The rival says whatever would earn him most, and stays silent if nothing would earn anything.
 - A convinced relative leaves the stage. Asking for them is refused, and so is digging into a memory
   whose history is known.
+- No screen offers a memory for a convinced relative, or one that is known to be worth nothing. A
+  memory is "spent" once its history is known, and all who can check it have heard it or are
+  convinced.
 - Three or four convinced relatives get a gentler ending than fewer do, but it's still a loss. Every
   ending shows the route of each memory that the rival used.
 - The game isn't saved. It exits with 0 on a win, a loss, `quit` or the end of the input, with 1 if

@@ -14,7 +14,7 @@ fn blanche_on(ways: [Holder], speaker: Claimant, trust: Int) -> Text {
   memory = KnownMemory {
     event,
     words: "I ducked.",
-    recollection: Recollection.new(detail, was_dug: true),
+    recollection: Recollection.new(detail, was_dug: true, unconvinced: [:blanche]),
   }
 
   verdict = detail.verdict(:blanche)

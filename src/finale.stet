@@ -22,7 +22,7 @@ pub fn narrate(edit out: Page, season: Game, ending: Ending) {
 
 fn outcome(season: Game, ending: Ending) -> Text {
   believers = names_of(Relative.all.filter(relative => season.is_convinced(relative)))
-  doubters = names_of(Relative.all.filter(relative => not season.is_convinced(relative)))
+  doubters = names_of(season.unconvinced())
   match ending {
     :embraced => """
       The lawyer asks which of you is Dorian Vale, and five fingers point at you. The other Dorian

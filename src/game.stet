@@ -110,6 +110,10 @@ pub spec fn believes(memories: [Memory], relative: Relative) -> Bool {
   trust_in(memories, relative) >= 7 and had_secret(memories, relative)
 }
 
+pub spec fn doubters(memories: [Memory]) -> [Relative] {
+  Relative.all.filter(relative => not believes(memories, relative))
+}
+
 pub fn Game.standing(self, relative: Relative) -> Standing {
   claim result.trust == trust_in(@memories, relative)
   claim result.has_heard_secret == had_secret(@memories, relative)
@@ -149,6 +153,12 @@ pub fn Game.is_convinced(self, relative: Relative) -> Bool {
   @standing(relative).is_convinced()
 }
 
+pub fn Game.unconvinced(self) -> List<Relative> {
+  claim result == doubters(@memories)
+
+  Relative.all.filter(relative => not @is_convinced(relative))
+}
+
 // Returns none while the season is still running.
 pub fn Game.ending(self) -> Ending? {
   claim (result == :embraced) == every relative: Relative { believes(@memories, relative) }
@@ -164,7 +174,7 @@ pub fn Game.recall(self, memory: Int) -> Recollection {
   require 0 <= memory < @memories.size
   claim every relative in result.audience { not believes(@memories, relative) }
 
-  Recollection.new(@memories[memory].testimony, was_dug: @dug.has(memory))
+  Recollection.new(@memories[memory].testimony, @dug.has(memory), @unconvinced())
 }
 
 pub fn Game.digs_left(self) -> Int { dig_allowance - @dug.size }
@@ -257,7 +267,7 @@ fn Game.converse(edit self, speaker: Claimant, memory: Int, gathering: Gathering
 fn Game.gather(edit self) {
   claim @is_staged()
 
-  var waiting = Relative.all.filter(relative => not @is_convinced(relative))
+  var waiting = @unconvinced()
   var rooms = copy Room.all[..], outsiders = copy Outsider.all[..]
   @rng.shuffle(edit waiting)
   @rng.shuffle(edit rooms)

@@ -30,7 +30,9 @@ fn hint_for(season: Game, memory: Int) -> Hint {
     is_sure,
     history: known.filter(passage => passage.from != :event),
     points: [5, 3, 2, 1, 0][min(ways, 4)],
-    audience: Relative.all.filter(each => holders.has(:relative(each)) and not heard_by.has(each)),
+    audience: Relative.all.filter(each => {
+      holders.has(:relative(each)) and not heard_by.has(each) and not season.is_convinced(each)
+    }),
   }
 }
 
@@ -82,7 +84,8 @@ fn check_recall(edit show: Session, memory: Int, hint: Hint) {
 fn check_relative(edit show: Session, relative: Relative, hints: [Hint]) {
   listed = ask(edit show, "memories {relative.name}")
   for i, hint in hints {
-    expect listed.contains(" {hint.row(show.season, i)} ") == hint.audience.has(relative)
+    expect listed.contains(" {hint.row(show.season, i)} ")
+      == (hint.audience.has(relative) and hint.points > 0)
   }
 
   standing = show.season.standing(relative)

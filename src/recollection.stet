@@ -8,7 +8,7 @@ pub data Recollection {
   passages: List<Passage>,
   // Whether the years that the player was away are included. The rival's sources never are.
   is_complete: Bool,
-  // The relatives whom it could still move.
+  // The unconvinced relatives who are known to be able to check it, and haven't heard it yet.
   audience: List<Relative>,
 }
 
@@ -26,7 +26,8 @@ pub spec fn visible_part(passages: [Passage], uncovered: Bool) -> [Passage] {
   })
 }
 
-pub fn Recollection.new(detail: Testimony, was_dug: Bool) -> Recollection {
+pub fn Recollection.new(detail: Testimony, was_dug: Bool, unconvinced: [Relative]) -> Recollection {
+  claim every relative in result.audience { unconvinced.has(relative) }
   claim every passage in result.passages { passage.to != :claimant(:rival) }
   claim result.is_complete == is_uncovered(detail, was_dug)
   claim result.passages == visible_part(detail.trail.passages, result.is_complete)
@@ -34,7 +35,7 @@ pub fn Recollection.new(detail: Testimony, was_dug: Bool) -> Recollection {
   // A relative who weighs a memory goes over its whole history out loud.
   is_complete = was_dug or detail.hearings.any(hearing => hearing.verdict is not :cannot_check)
   passages = detail.trail.passages.filter(passage => is_known(passage, is_complete))
-  audience = Relative.all.filter(relative => {
+  audience = unconvinced.filter(relative => {
     passages.any(passage => passage.to == :relative(relative) and passage.when is :year(_))
       and not detail.hearings.any(hearing => hearing.listener == relative)
   })
@@ -58,4 +59,8 @@ pub fn Recollection.best_points(self) -> Int {
   }
 
   testimony.points_for(ways.size)
+}
+
+pub fn Recollection.could_move(self, relative: Relative) -> Bool {
+  @audience.has(relative) and @best_points() > 0
 }

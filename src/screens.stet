@@ -98,7 +98,7 @@ fn prospects(edit out: Page, view: View, relative: Relative) {
   var secrets = List<Text>(), hopes = List<Text>(), leaked = List<Text>()
   for i, memory in view.memories {
     known = memory.recollection
-    if not known.audience.has(relative) or known.best_points() == 0 { continue }
+    if not known.could_move(relative) { continue }
     edit group = if known.best_points() < points_for(0) {
       leaked
     } else if known.is_complete {
@@ -122,10 +122,15 @@ fn prospects(edit out: Page, view: View, relative: Relative) {
 
 // Lists every memory, or just those that the player knows could move this relative.
 pub fn memories(edit out: Page, view: View, listener: Relative?) {
+  if listener is some(relative) and view.standing(relative).is_convinced() {
+    out.line("{relative.title} is already convinced.")
+    return
+  }
+
   var heading: Text? = none
   for i, memory in view.memories {
     known = memory.recollection
-    if listener is some(relative) and not known.audience.has(relative) { continue }
+    if listener is some(relative) and not known.could_move(relative) { continue }
     if heading != memory.event.title {
       heading = memory.event.title
       event_heading(edit out, memory.event)
@@ -135,7 +140,7 @@ pub fn memories(edit out: Page, view: View, listener: Relative?) {
   }
 
   if heading is none {
-    out.line("You can think of nothing that would be news to them.")
+    out.line("You can think of nothing that would move them.")
   } else {
     out.line("A ? means that it may have got out while you were away, and be worth less.")
   }
@@ -166,8 +171,9 @@ pub fn history(edit out: Page, view: View, index: Int) {
     out.paragraph(remark, label: "      ")
   }
 
-  if not known.audience.is_empty() and known.best_points() > 0 {
-    out.paragraph("It could move {names_of(known.audience)}.", label: "      ")
+  movable = Relative.all.filter(relative => known.could_move(relative))
+  if not movable.is_empty() {
+    out.paragraph("It could move {names_of(movable)}.", label: "      ")
   }
 }
 

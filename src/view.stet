@@ -1,7 +1,7 @@
 // All that the player knows of a season. The screens and the narration are given this, and never
 // the game, so that they have nothing to give away.
 import ./cast { Gathering, Relative }
-import ./game { Game, Standing, had_secret, trust_in }
+import ./game { Game, Standing, doubters, had_secret, trust_in }
 import ./past { Event }
 import ./recollection { Recollection, is_uncovered, visible_part }
 import ./testimony { Testimony }
@@ -17,6 +17,16 @@ pub data View {
   memories: List<KnownMemory>,
 }
 
+pub spec fn recalled(season: Game, memory: Int) -> Recollection {
+  require 0 <= memory < season.memories.size
+
+  Recollection.new(
+    season.memories[memory].testimony,
+    season.dug.has(memory),
+    doubters(season.memories),
+  )
+}
+
 pub fn View.new(season: Game) -> View {
   claim result.episode == season.episode and result.gatherings == season.gatherings
   claim result.digs_left == season.digs_left()
@@ -30,7 +40,7 @@ pub fn View.new(season: Game) -> View {
   claim every i, memory in result.memories {
     memory.event == season.memories[i].event
       and memory.words == season.memories[i].words
-      and memory.recollection == season.recall(i)
+      and memory.recollection == recalled(season, i)
   }
 
   var memories = List<KnownMemory>()
@@ -74,26 +84,37 @@ pub spec fn differ_only_in_hidden(a: Game, b: Game) -> Bool {
     }
 }
 
-pub proof fn recollection_hides(a: Testimony, b: Testimony, was_dug: Bool) {
+pub proof fn recollection_hides(
+  a: Testimony,
+  b: Testimony,
+  was_dug: Bool,
+  unconvinced: [Relative],
+) {
   require seem_alike(a, b, was_dug)
-  claim Recollection.new(a, was_dug) == Recollection.new(b, was_dug)
+  claim Recollection.new(a, was_dug, unconvinced) == Recollection.new(b, was_dug, unconvinced)
 }
 
 pub proof fn view_hides(a: Game, b: Game) {
   require differ_only_in_hidden(a, b)
   claim View.new(a) == View.new(b)
 
-  // Each memory is recalled alike, and standings only depend on what has been said aloud.
-  prove every i in 0..a.memories.size { a.recall(i) == b.recall(i) } by {
-    recollection_hides(a.memories[i].testimony, b.memories[i].testimony, a.dug.has(i))
-  }
-
+  // Standings only depend on what has been said aloud, and each memory is recalled alike.
   prove every relative: Relative {
     trust_in(a.memories, relative) == trust_in(b.memories, relative)
   }
 
   prove every relative: Relative {
     had_secret(a.memories, relative) == had_secret(b.memories, relative)
+  }
+
+  prove doubters(a.memories) == doubters(b.memories)
+  prove every i in 0..a.memories.size { recalled(a, i) == recalled(b, i) } by {
+    recollection_hides(
+      a.memories[i].testimony,
+      b.memories[i].testimony,
+      a.dug.has(i),
+      doubters(a.memories),
+    )
   }
 }
 
