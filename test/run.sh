@@ -37,6 +37,7 @@ expect_text 'EPISODE 2 OF 12'
 status=0
 "$PROGRAM" --seed 1 < . > out 2>&1 || status=$?
 [ "$status" = 1 ] || { echo "expected unreadable input to exit with 1, not $status"; exit 1; }
+expect_text 'prove-that-its-you: '
 
 "$PROGRAM" --help > out
 expect_text '--seed'
