@@ -1,6 +1,7 @@
 // Connects a session to the terminal.
 import cli
 import io
+import system
 import ./page { Page }
 import ./session { Session }
 
@@ -39,6 +40,9 @@ fn play(seed: u32) {
 fn main() -> u8 {
   options = cli.read<Options>(program_name) catch e { return cli.report(e) }
   seed = options.seed else u32(Random.below(fresh_seed_count))
-  play(seed) catch e { return io.report(1, "{program_name}: {e}") }
+  play(seed) catch e {
+    return io.report(1, "{system.unquoted_line(program_name)}: {e}")
+  }
+
   0
 }
