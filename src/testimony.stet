@@ -1,6 +1,6 @@
 // What happens when a claimant offers a detail aloud, and how each relative judges it.
 import ./cast { Holder, Outsider, Relative, Scene, is_exposed }
-import ./trail { Trail, was_secret_until }
+import ./trail { Passage, Trail, was_secret_until }
 
 pub type Verdict = cannot_check | heard_before(Scene) | doubtful(ways: List<Holder>) | certain
 
@@ -27,6 +27,16 @@ pub fn Verdict.points(self) -> Int {
   }
 }
 
+// The same holds of the points that verdicts really earn.
+pub proof fn more_doubt_earns_no_more(fewer: List<Holder>, more: List<Holder>) {
+  require 0 < fewer.size <= more.size
+
+  claim Verdict.certain.points()
+    > Verdict.doubtful(fewer).points()
+    >= Verdict.doubtful(more).points()
+    >= 0
+}
+
 pub data Hearing { scene: Scene, listener: Relative, verdict: Verdict }
 
 // One detail's trail, and every time that it has been put to a relative.
@@ -34,6 +44,14 @@ pub type Testimony { pub readonly trail: Trail, pub readonly hearings: List<Hear
   // It has only ever moved relatives who could check it.
   claim every hearing in @hearings {
     if hearing.verdict.points() != 0 { @trail.can_check(hearing.listener) }
+  }
+  // Each of them had it in the past. This reads the record itself, in case can_check is wrong.
+  claim every hearing in @hearings {
+    if hearing.verdict.points() != 0 {
+      any passage in @trail.passages {
+        passage.to == :relative(hearing.listener) and passage.when is :year(_)
+      }
+    }
   }
   // Only those who couldn't check it have said so.
   claim every hearing in @hearings {
@@ -131,6 +149,9 @@ pub fn Testimony.leak(edit self, scene: Scene, informer: Holder) {
   proved require @trail.was_heard(scene, informer)
   proved require informer != :event
   claim @hearings == old @hearings
+  claim @trail.passages
+    == old @trail.passages
+      + [Passage { from: informer, to: :claimant(:rival), when: :episode(scene.episode) }]
   claim every relative: Relative {
     @trail.can_check(relative) == (old @trail).can_check(relative)
   }
