@@ -8,7 +8,14 @@
   tell, and name no way, because there may be none.
 - Does rule 6 promise that every season can be won? Here it doesn't. A secret earns 5 of the 7 trust
   that's needed, so it promises each relative a secret, and enough other memories to reach 7 if the
-  rival kept out of it.
+  rival kept out of it. A search that could see everything, even the luck to come, won each of
+  seasons 0 to 199,999, but found no win in season 510044. The alternative is to run such a search
+  at the start, and draw a new past if it fails.
+- Should the game say when a season can no longer be won, as when a relative who needs a secret has
+  none left? Here it plays on to episode 12, since saying so would give away what's hidden.
+- May a relative exaggerate? Here their stock lines ignore the record, though the ways out that they
+  name don't. Augusta may say "I have kept that behind my teeth for twenty years" of something that
+  she learned in 1975, and Conrad says "News to me" each time that he hears what he can't check.
 
 ## Rules that must always hold
 1. A memory only persuades a relative who knew it before either claimant came home.
@@ -47,4 +54,4 @@
 - Three or four convinced relatives get a gentler ending than fewer do, but it's still a loss. Every
   ending shows the route of each memory that the rival used.
 - The game isn't saved. It exits with 0 on a win, a loss, `quit` or the end of the input, with 1 if
-  the input can't be read, and with 2 for a bad option.
+  the input can't be read, with 2 for a bad option, and with 101 if the output can't be written.

@@ -63,7 +63,8 @@ For every season (src/game.stet, src/past.stet, src/rival.stet and src/session.s
   episode. A mistake, a lookup or a refused move leaves the season as it was, and a dig takes no
   episode. Which command a line stands for is only tested.
 - Of the rooms that he is offered, the rival picks the room and memory that earn him most, and is
-  silent just when nothing would earn anything. That he is offered every room is only tested.
+  picks none just when nothing would earn anything. That he is offered every room, and then says
+  what he picked, is only tested.
 
 For any two seasons that differ only in the years that the player hasn't uncovered, and in what the
 rival has learned (src/view.stet and src/session.stet):
@@ -83,7 +84,9 @@ known to be winnable.
   that was asked for to everyone in that room. Whole seasons are compared with a plain model.
 - What relatives say, and to which claimant. Over whole seasons, each reply is compared word for
   word with the record.
-- That what the screens show is true, and is all that the player knows, over whole seasons.
+- That the screens show all that the player knows, and that it's true, over whole seasons. That a
+  memory is only called unspoken if nobody has passed it on, even to the rival. That one whose
+  history is known is offered for a relative just when telling it would earn something.
 - That a dig or a move prints the same whatever is hidden about the other memories. For a move, the
   test lets the rival know less, but not more.
 - The rival's homework, and that he then learns only from those who hear the player. Each of the six
