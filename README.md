@@ -62,7 +62,7 @@ For every season (src/game.stet, src/past.stet, src/rival.stet and src/session.s
 - Waiting, or telling a memory to a relative who isn't convinced, is always accepted and takes one
   episode. A mistake, a lookup or a refused move leaves the season as it was, and a dig takes no
   episode. Which command a line stands for is only tested.
-- Of the rooms that he is offered, the rival picks the room and memory that earn him most, and is
+- Of the rooms that he is offered, the rival picks the room and memory that earn him most, and
   picks none just when nothing would earn anything. That he is offered every room, and then says
   what he picked, is only tested.
 
