@@ -1,27 +1,14 @@
 # Notes
 
 ## Open questions
-- Does "telling it twice adds nothing" mean twice to one relative, or twice at all? Here it means
-  to one relative, whichever claimant said it first. A new listener still counts the memory, but for
-  less, since saying it aloud has given a stranger one more way to know it.
-- Is a relative who can't check a memory "doubtful"? Here they aren't. They say that they can't
-  tell, and name no way, because there may be none.
-- Does rule 6 promise that every season can be won? Here it doesn't. A secret earns 5 of the 7 trust
-  that's needed, so it promises each relative a secret, and enough other memories to reach 7 if the
-  rival kept out of it. A search that could see everything, even the luck to come, won each of
-  seasons 0 to 199,999, but found no win in season 510044. The alternative is to run such a search
-  at the start, and draw a new past if it fails.
-- Should the game say when a season can no longer be won, as when a relative who needs a secret has
-  none left? Here it plays on to episode 12, since saying so would give away what's hidden.
-- May a relative exaggerate? Here their stock lines ignore the record, though the ways out that they
-  name don't. Augusta may say "I have kept that behind my teeth for twenty years" of something that
-  she learned in 1975, and Conrad says "News to me" each time that he hears what he can't check.
+None.
 
 ## Rules that must always hold
 1. A memory only persuades a relative who knew it before either claimant came home.
 2. No relative is moved twice by the same memory.
 3. The rival only says what reached him by a recorded route, which leads back to a witness.
-4. A relative who doubts a memory names a way that a stranger really could have learned it.
+4. A relative who doubts a memory names a way that a stranger really could have learned it. Each
+   source that a relative names is true.
 5. A memory is never worth more for having more ways out, and nobody is convinced without one that
    has none.
 6. Every relative starts with a secret of their own that I could convince them with.
@@ -30,11 +17,22 @@
 9. Nothing that I look up depends on the years that I haven't uncovered, or on what the rival has
    learned.
 10. What a screen tells me as a fact is true, even of what's hidden from me.
+11. Once a relative has caught my rival, nothing that he has said or says comes off their trust.
+12. He only repeats a lie that reached him from me by a recorded route, and only someone who can
+    check the memory ever catches a lie.
+13. A lie never changes what the true memory is worth to anyone.
 
 ## Other rules
+- "Telling it twice" means twice to one relative, whichever claimant said it first. A new listener
+  still counts the memory, with one more way out.
+- A relative who can't check a memory says so, and names no way out.
+- Not every season need be winnable. Rule 6 promises each relative a secret, and enough other
+  memories to reach 7 if the rival kept out of it. A season that can no longer be won plays on.
+- A relative's stock lines may exaggerate.
 - The relatives know the whole record, apart from what the rival has learned.
-- The player knows a memory's history up to 1967. The rest is shown after a dig, or once either
-  claimant has put the memory to a relative who can check it.
+- The player knows a memory's history up to 1967. The rest is shown after a dig, once either
+  claimant has put the memory to a relative who can check it, or once either is caught lying about
+  it.
 - A dig can't show whom the rival has paid. If an outsider witnessed a memory that went no further,
   it says that they may have sold it to him, whether they did or not.
 - A doubtful relative names the three oldest ways out, and counts any others.
@@ -45,13 +43,24 @@
   papers. After that he learns only from those who hear the player, before his move in that episode.
 - The chance that a hearer tells him is 5% for Augusta, 20% for Delphine, 35% for Everett, 50% for
   Conrad, 70% for an outsider and 80% for Blanche.
-- The rival says whatever would earn him most, and stays silent if nothing would earn anything.
+- Unless he falls for a lie, the rival says whatever would earn him most from those who haven't
+  caught him, and stays silent if nothing would earn anything.
+- If a lie could be refused for several reasons, the first of these is given: the relative is
+  convinced, no lies are left, the memory has been lied about, or someone there is known to be able
+  to check it. A refused lie isn't used up, but one that's caught or goes nowhere is.
+- A relative catches a lie even if they have already heard the true memory. One who has caught the
+  rival can still catch the player, and what that costs is never given back.
+- The rival repeats a lie in the episode in which it's planted, or never. If two rooms have as many
+  relatives to catch him, he takes the one that the house lists first.
+- A relative who has caught the rival gives the same answer to all that he says later, whether it's
+  true or false, and whether or not they can check it.
+- `recall` shows a lie and who heard the player tell it, but never whether it reached the rival.
 - A convinced relative leaves the stage. Asking for them is refused, and so is digging into a memory
   whose history is known.
 - No screen offers a memory for a convinced relative, or one that is known to be worth nothing. A
   memory is "spent" once its history is known, and all who can check it have heard it or are
   convinced.
 - Three or four convinced relatives get a gentler ending than fewer do, but it's still a loss. Every
-  ending shows the route of each memory that the rival used.
+  ending shows the route of each memory that the rival used, and of each lie that he repeated.
 - The game isn't saved. It exits with 0 on a win, a loss, `quit` or the end of the input, with 1 if
   the input can't be read, with 2 for a bad option, and with 101 if the output can't be written.
