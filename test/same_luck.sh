@@ -1,0 +1,25 @@
+#!/bin/sh
+# A season with no lie in it plays as it did before there were lies. The checksum was taken from
+# that version of the game, and covers every room, speech, tally and ending of 100 seasons.
+set -eu
+
+moves() {
+  turn=0
+  while [ "$turn" -lt 30 ]; do
+    for name in augusta blanche conrad delphine everett; do
+      turn=$((turn + 1))
+      echo "tell $name $((($1 + turn * 7) % 24 + 1))"
+    done
+    echo "dig $((($1 + turn) % 24 + 1))"
+    echo wait
+  done
+}
+
+seed=0
+while [ "$seed" -lt 100 ]; do
+  moves "$seed" | "$PROGRAM" --seed "$seed" | sed -n '/^=== EPISODE 1 /,$p' | grep -vx 'Lies left: 2.'
+  seed=$((seed + 1))
+done > out
+
+sum=$(cksum < out)
+[ "$sum" = '2329811740 1950923' ] || { echo "the seasons have changed: their checksum is $sum"; exit 1; }
