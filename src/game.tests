@@ -16,7 +16,7 @@ fn memory_passed_to(holders: [Holder]) -> Memory {
     outsider: none,
   }
 
-  Memory { event, words: "It rained.", testimony: Testimony.new(record) }
+  Memory { event, words: "It rained.", false_words: "It snowed.", testimony: Testimony.new(record) }
 }
 
 fn secret() -> Memory { memory_passed_to([]) }

@@ -15,7 +15,7 @@ const details_per_event = 2
 // The player witnessed every event, and isn't listed.
 pub data Event { title: Text, year: Int, relatives: List<Relative>, outsider: Outsider? }
 
-pub data Memory { event: Event, words: Text, testimony: Testimony }
+pub data Memory { event: Event, words: Text, false_words: Text, testimony: Testimony }
 
 // The chances in a thousand, each year, that a holder passes on a detail in each way.
 data Habits { to_relative: Int, to_outsider: Int, to_papers: Int = 0, to_press: Int = 0 }
@@ -60,7 +60,7 @@ pub fn generate(edit rng: Rng) -> List<Memory> {
   var plots = copy storylines
   rng.shuffle(edit plots)
 
-  var drafts = List<(Event, Text)>()
+  var drafts = List<(Event, (Text, Text))>()
   for i, (relatives, outsider) in guest_lists(edit rng) {
     storyline = plots[i]
     year = rng.between(first_year, vanishing_year - 1)
@@ -71,7 +71,7 @@ pub fn generate(edit rng: Rng) -> List<Memory> {
       outsider,
     }
 
-    for words in rng.sample(storyline.details, details_per_event) { drafts.push((event, words)) }
+    for detail in rng.sample(storyline.details, details_per_event) { drafts.push((event, detail)) }
   }
 
   drafts.sort_by(((event, _)) => event.year)
@@ -79,7 +79,7 @@ pub fn generate(edit rng: Rng) -> List<Memory> {
 
   homework = Homework { bribed: pick(edit rng, Outsider.all), robbed: pick(edit rng, Relative.all) }
   var memories = List<Memory>()
-  for i, (event, words) in drafts {
+  for i, (event, (words, false_words)) in drafts {
     invariant memories.size == i
     invariant every k, at in secrets {
       if at < i { is_secret_of(memories[at].testimony.trail, Relative.all[k]) }
@@ -87,7 +87,7 @@ pub fn generate(edit rng: Rng) -> List<Memory> {
 
     var record = spread(edit rng, event, stays_in_family: secrets.has(i))
     homework.study(edit record)
-    memories.push(Memory { event, words, testimony: Testimony.new(record) })
+    memories.push(Memory { event, words, false_words, testimony: Testimony.new(record) })
   }
 
   prove shares_out_secrets(memories, secrets)

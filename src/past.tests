@@ -77,3 +77,12 @@ test "the rival begins with the press, one outsider and one relative's papers" (
     bribed => Relative.all.any(robbed => explains_rival(memories, bribed, robbed))
   )
 }
+
+test "each memory comes with the false version of its own detail" (seed: u32) {
+  for memory in past_for(seed) {
+    expect storylines.any(storyline => {
+      storyline.title == memory.event.title
+        and storyline.details.has((memory.words, memory.false_words))
+    })
+  }
+}
