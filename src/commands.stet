@@ -16,6 +16,7 @@ pub type Mistake = unknown_verb | unknown_relative | unknown_memory | usage(Verb
 
 pub table Verb | usage: Str {
   tell         | "tell NAME N"
+  plant        | "plant NAME N"
   wait         | "wait"
   dig          | "dig N"
   recall       | "recall N"
@@ -29,7 +30,8 @@ pub table Verb | usage: Str {
 // Any word can be shortened. A blank line looks around. Memories are numbered from 1 for the
 // player, and from 0 in the result.
 pub fn parse(line: Str, memory_count: Size) -> Command {
-  claim if succeeds and result is :play(:tell(_, memory)) | :dig(memory) | :recall(memory) {
+  claim if succeeds
+      and result is :play(:tell(_, memory) | :plant(_, memory)) | :dig(memory) | :recall(memory) {
     0 <= memory < memory_count
   }
 
@@ -40,6 +42,8 @@ pub fn parse(line: Str, memory_count: Size) -> Command {
   match (verb, words[1..]) {
     (:tell, [name, number]) =>
       :play(:tell(parse_relative(name), parse_memory(number, memory_count)))
+    (:plant, [name, number]) =>
+      :play(:plant(parse_relative(name), parse_memory(number, memory_count)))
     (:wait, []) => :play(:wait)
     (:dig, [number]) => :dig(parse_memory(number, memory_count))
     (:recall, [number]) => :recall(parse_memory(number, memory_count))

@@ -1,6 +1,7 @@
 test "words can be shortened, in any case and spacing" {
   expect parse("tell augusta 1", 24) == :play(:tell(:augusta, 0))
   expect parse("  T\tDel 24 ", 24) == :play(:tell(:delphine, 23))
+  expect parse("p b 5", 24) == :play(:plant(:blanche, 4))
   expect parse("m e", 24) == :memories(:everett)
   expect parse("d 2", 24) == :dig(1) and parse("r 2", 24) == :recall(1)
   expect parse("", 24) == :look

@@ -3,6 +3,7 @@ import ./cast { Claimant, Gathering, Holder }
 import ./game { Conversation, Episode, Reaction }
 import ./page { Page }
 import ./parts { part_of }
+import ./testimony { Verdict }
 import ./trail { Passage }
 import ./view { KnownMemory }
 import ./wording { Voice, capitalized, names_of, signed }
@@ -48,7 +49,8 @@ fn conversation(
 ) {
   out.line()
   cue = memory.event.title.replace("Your ", "My ")
-  speech(edit out, if speaker == :you { "YOU" } else { "RIVAL" }, "{cue}. {memory.words}")
+  words = if talk.is_lie { memory.false_words } else { memory.words }
+  speech(edit out, if speaker == :you { "YOU" } else { "RIVAL" }, "{cue}. {words}")
   for reaction in talk.reactions {
     voice = Voice { speaker: reaction.listener, addressee: speaker }
     speech(
@@ -56,7 +58,7 @@ fn conversation(
       reaction.listener.title.upper_ascii(),
       reply(voice, memory.recollection.passages, episode, reaction),
     )
-    speech(edit out, "", "[{tally(speaker, talk.memory, reaction)}]")
+    speech(edit out, "", "[{tally(speaker, talk, reaction)}]")
     if reaction.standing.is_convinced() {
       out.line()
       out.paragraph(
@@ -73,16 +75,17 @@ fn speech(edit out: Page, name: Str, words: Str) {
 
 fn reply(voice: Voice, record: [Passage], episode: Int, reaction: Reaction) -> Text {
   part = part_of(reaction.listener)
-  match reaction.verdict {
-    :certain => part.amazed[episode % part.amazed.size]
-    :cannot_check => part.cannot_check
-    :heard_before(scene) => {
+  match reaction.response {
+    :judged(:certain) => part.amazed[episode % part.amazed.size]
+    :judged(:cannot_check) => part.cannot_check
+    :judged(:heard_before(scene)) => {
       who = capitalized(voice.subject(:claimant(scene.speaker)))
       "{part.heard_before} {who} told me that {scene.room.place}."
     }
-    :doubtful(ways) => {
+    :judged(:doubtful(ways)) => {
       "{if ways.size == 1 { part.wavering } else { part.scornful }} {objections(voice, record, ways)}"
     }
+    :caught_you(source) => "{part.caught_you} {capitalized(voice.passage(source))}."
   }
 }
 
@@ -101,15 +104,22 @@ fn objections(voice: Voice, record: [Passage], ways: [Holder]) -> Text {
   sentences.join(" ")
 }
 
-fn tally(speaker: Claimant, memory: Int, reaction: Reaction) -> Text {
-  reason = match reaction.verdict {
+fn tally(speaker: Claimant, talk: Conversation, reaction: Reaction) -> Text {
+  (reason, change): (Text, Int) = match reaction.response {
+    :judged(verdict) =>
+      (grounds(verdict), if speaker == :you { verdict.points() } else { -verdict.points() })
+    :caught_you(_) => ("caught you", -game.lie_penalty)
+  }
+
+  subject = "{if talk.is_lie { "lie" } else { "memory" }} {talk.memory + 1}"
+  "{subject}, {reason}: {signed(change)}, so trust is {reaction.standing.trust}"
+}
+
+fn grounds(verdict: Verdict) -> Text {
+  match verdict {
     :certain => "no way out"
     :cannot_check => "can't check it"
     :heard_before(_) => "heard it before"
     :doubtful(ways) => "{ways.size.with_noun("way", "ways")} out"
   }
-
-  points = reaction.verdict.points()
-  change = signed(if speaker == :you { points } else { -points })
-  "memory {memory + 1}, {reason}: {change}, so trust is {reaction.standing.trust}"
 }

@@ -1,6 +1,6 @@
 import ./past
 import ./recollection { Recollection }
-import ./testimony { Testimony, Verdict }
+import ./testimony { Testimony }
 import ./trail { Trail }
 
 // Returns what Blanche says, on one line, about a detail that she passed to each of these.
@@ -14,6 +14,7 @@ fn blanche_on(ways: [Holder], speaker: Claimant, trust: Int) -> Text {
   memory = KnownMemory {
     event,
     words: "I ducked.",
+    false_words: "I fired.",
     recollection: Recollection.new(detail, was_dug: true, unconvinced: [:blanche]),
   }
 
@@ -22,7 +23,7 @@ fn blanche_on(ways: [Holder], speaker: Claimant, trust: Int) -> Text {
   talk = Conversation {
     memory: 0,
     gathering: Gathering { room: :terrace, relatives: [:blanche], bystander: :medium },
-    reactions: [Reaction { listener: :blanche, verdict, standing }],
+    reactions: [Reaction { listener: :blanche, response: :judged(verdict), standing }],
   }
 
   var out = Page.new()
@@ -66,7 +67,7 @@ test "a relative who has heard it before says from whom" {
   scene = cast.Scene { episode: 1, speaker: :rival, room: :crypt }
   reaction = Reaction {
     listener: :augusta,
-    verdict: :heard_before(scene),
+    response: :judged(:heard_before(scene)),
     standing: game.Standing {},
   }
 

@@ -4,31 +4,49 @@ import ./cast { Claimant, Gathering, Outsider, Relative, Room, Scene }
 import ./recollection { Recollection, is_uncovered }
 import ./past { Memory }
 import ./rival
-import ./testimony { Hearing, Verdict }
-import ./trail { was_secret_until }
+import ./testimony { Catch, Hearing, Lie, Verdict }
+import ./trail { Passage, was_secret_until }
 
 pub const last_episode = 12
 pub const trust_needed = 7
 pub const dig_allowance = 5
+pub const lie_allowance = 2
+pub const lie_penalty = 3
 
 const pair_percent = 35
 const bystander_percent = 35
 
-// Trust goes up with what the player says, and down with what the rival says.
+// Trust goes up with what the player says, and down with what the rival says and with each lie that
+// the player is caught in.
 pub data Standing { trust: Int = 0, has_heard_secret: Bool = false }
 
 pub fn Standing.is_convinced(self) -> Bool { @trust >= trust_needed and @has_heard_secret }
 
 // A memory is named by its position in the game's list.
-pub type Move = tell(listener: Relative, memory: Int) | wait
+pub type Move =
+  | tell(listener: Relative, memory: Int)
+  | plant(listener: Relative, memory: Int)
+  | wait
 
-pub data Reaction { listener: Relative, verdict: Verdict, standing: Standing }
-pub data Conversation { memory: Int, gathering: Gathering, reactions: List<Reaction> }
+// A source is how the relative knows the truth.
+pub type Response = judged(Verdict) | caught_you(source: Passage)
+
+pub data Reaction { listener: Relative, response: Response, standing: Standing }
+
+pub data Conversation {
+  memory: Int,
+  is_lie: Bool = false,
+  gathering: Gathering,
+  reactions: List<Reaction>,
+}
+
 pub data Episode { yours: Conversation?, rivals: Conversation? }
 
 pub type AlreadyConvinced { pub relative: Relative }
 
 pub type DigRefusal = already_known | none_left
+
+pub type LieRefusal = none_left | already_told | would_be_caught(by: List<Relative>)
 
 pub type Ending = embraced | divided | cast_out
 
@@ -129,6 +147,10 @@ pub fn Game.standing(self, relative: Relative) -> Standing {
 
       if hearing.verdict is :certain { standing.has_heard_secret = true }
     }
+
+    for caught in memory.testimony.catches {
+      if caught.catcher == relative { standing.trust -= lie_penalty }
+    }
   }
 
   standing
@@ -192,10 +214,25 @@ pub fn Game.dig(edit self, memory: Int) {
   @dug.push(memory)
 }
 
+pub fn Game.lies_left(self) -> Int {
+  lie_allowance - @memories.count(memory => memory.testimony.lie is not none)
+}
+
+// Returns why the player can't lie about a memory to this room. It goes only by what he knows.
+pub fn Game.lie_refusal(self, memory: Int, gathering: Gathering) -> LieRefusal? {
+  require 0 <= memory < @memories.size
+
+  if @lies_left() <= 0 { return :none_left }
+  known = @recall(memory)
+  if known.lie is not none { return :already_told }
+  checkers = gathering.relatives.filter(relative => known.is_known_to(relative))
+  if checkers.is_empty() { none } else { :would_be_caught(checkers) }
+}
+
 // Plays one episode: the player's move, and then the rival's.
 pub fn Game.play(edit self, move: Move) -> Episode {
   require @ending() is none
-  require if move is :tell(_, memory) { 0 <= memory < @memories.size }
+  require if move is :tell(_, memory) | :plant(_, memory) { 0 <= memory < @memories.size }
 
   // A move that's refused costs nothing.
   claim if fails { identical(self, old self) }
@@ -207,11 +244,8 @@ pub fn Game.play(edit self, move: Move) -> Episode {
   }
 
   yours: Conversation? = match move {
-    :tell(listener, memory) => {
-      gathering = @gatherings.first_where(each => each.relatives.has(listener))
-        else fail AlreadyConvinced { relative: listener }
-      @converse(:you, memory, gathering)
-    }
+    :tell(listener, memory) => @converse(:you, memory, @gathering_of(listener))
+    :plant(listener, memory) => @plant(memory, @gathering_of(listener))
     :wait => none
   }
 
@@ -219,6 +253,30 @@ pub fn Game.play(edit self, move: Move) -> Episode {
   @episode += 1
   @gather()
   Episode { yours, rivals }
+}
+
+fn Game.gathering_of(self, listener: Relative) -> Gathering {
+  @gatherings.first_where(each => each.relatives.has(listener))
+    else fail AlreadyConvinced { relative: listener }
+}
+
+fn Game.plant(edit self, memory: Int, gathering: Gathering) -> Conversation {
+  proved require 0 <= memory < @memories.size
+
+  if @lie_refusal(memory, gathering) is some(refusal) { fail refusal }
+  catches = @memories[memory].testimony.plant(Lie { episode: @episode, gathering })
+  reactions = gathering.relatives.map(listener => Reaction {
+    listener,
+    response: response_to_lie(listener, catches),
+    standing: @standing(listener),
+  })
+
+  Conversation { memory, is_lie: true, gathering, reactions }
+}
+
+fn response_to_lie(listener: Relative, catches: [Catch]) -> Response {
+  caught = catches.first_where(each => each.catcher == listener) else return :judged(:cannot_check)
+  :caught_you(caught.source)
 }
 
 fn Game.play_rival(edit self) -> Conversation? {
@@ -256,7 +314,7 @@ fn Game.converse(edit self, speaker: Claimant, memory: Int, gathering: Gathering
 
   reactions = hearings.map(hearing => Reaction {
     listener: hearing.listener,
-    verdict: hearing.verdict,
+    response: :judged(hearing.verdict),
     standing: @standing(hearing.listener),
   })
 

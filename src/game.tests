@@ -138,7 +138,7 @@ test "a memory that the listener can't check still takes the episode, and may st
     }
 
     expect game.tell_only([:conrad], 0).yours is some(talk)
-      and talk.reactions[0].verdict == :cannot_check
+      and talk.reactions[0].response == :judged(:cannot_check)
     expect game.episode == 2
     if game.memories[0].testimony.trail.has_reached(:claimant(:rival)) { leaks += 1 }
   }

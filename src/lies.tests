@@ -61,3 +61,56 @@ test "a season with no lie in it has the tallies that it always had" {
     "memory 16, 3 ways out: -1, so trust is 2",
   ]
 }
+
+test "a relative who can check a lie catches the player, and the truth is worth as much as ever" {
+  var show = season_after([])
+  text = ask(edit show, "plant blanche 5")
+  expect text.contains("YOU The avalanche at St. Moritz. {show.season.memories[4].false_words}")
+  expect text.contains("Everett told me in 1976. [lie 5, caught you: -3, so trust is -3]")
+  expect text.contains("corners Augusta and Everett in the library.")
+  expect tallies(text)[1].starts_with("memory 11, ") and text.ends_with("Lies left: 1.")
+
+  history = ask(edit show, "recall 5")
+  expect history.contains("(worth 5)") and history.contains("Everett told Blanche in 1976.")
+  expect tallies(ask(edit show, "tell blanche 5"))[0] == "memory 5, no way out: +5, so trust is 2"
+}
+
+test "a lie that nobody catches uncovers nothing, and is recalled with those who heard it" {
+  var show = season_after([])
+  before = ask(edit show, "recall 6")
+  expect tallies(ask(edit show, "plant blanche 6"))[0] == "lie 6, can't check it: 0, so trust is 0"
+  expect before.contains("(worth 5?)") and not before.contains("magazine")
+  expect ask(edit show, "recall 6")
+    == "{before} Your lie: \"It was my trousers splitting that started it.\" "
+      + "- Blanche and Mrs. Pike heard you tell it in the family crypt in episode 1."
+}
+
+test "the player has two lies, about different memories" {
+  var show = season_after(["tell a 19", "plant blanche 1"])
+  expect ask(edit show, "plant augusta 1").starts_with("You have already lied about that one")
+  expect ask(edit show, "plant augusta 3").contains("[lie 3, ")
+  expect ask(edit show, "plant augusta 8").starts_with("You have no lies left.")
+
+  house = ask(edit show, "look")
+  expect house.starts_with("=== EPISODE 4 ") and house.ends_with("Lies left: 0.")
+}
+
+test "a lie is refused for nothing if the player knows that it would be caught" {
+  var show = season_after([])
+  expect ask(edit show, "plant augusta 19").starts_with("Augusta and Everett can check that one")
+  expect ask(edit show, "plant augusta 9").starts_with("Everett can check that one")
+  _ = ask(edit show, "dig 5")
+  expect ask(edit show, "plant blanche 5").starts_with("Blanche can check that one")
+
+  expect ask(edit show, "plant") == "That line goes: plant NAME N"
+  expect ask(edit show, "plant blanche") == "That line goes: plant NAME N"
+  expect ask(edit show, "p b 25") == "Your memories are numbered from 1 to 24."
+
+  house = ask(edit show, "look")
+  expect house.starts_with("=== EPISODE 1 ") and house.ends_with("Lies left: 2.")
+}
+
+test "a relative who has heard the true memory is still known to be able to check it" {
+  var show = season_after(["tell a 19"])
+  expect ask(edit show, "plant augusta 19").starts_with("Augusta can check that one")
+}

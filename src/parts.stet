@@ -10,6 +10,8 @@ pub data Part {
   scornful: Text,
   cannot_check: Text,
   heard_before: Text,
+  // This leads up to how they know the truth, so it mustn't name a source of its own.
+  caught_you: Text,
   convinced: Text,
 }
 
@@ -26,6 +28,7 @@ pub fn part_of(relative: Relative) -> Part {
       scornful: "You might as well recite the telephone book.",
       cannot_check: "I was not present, and I was not informed. It may be anything.",
       heard_before: "I am old, not deaf.",
+      caught_you: "That is a lie, young man, and you slouched while telling it.",
       convinced: "Augusta rises from the wheelchair that she has never needed. \"Dorian. You are late.\"",
     }
     :blanche => Part {
@@ -39,6 +42,7 @@ pub fn part_of(relative: Relative) -> Part {
       scornful: "Darling, everybody has that one.",
       cannot_check: "No! Really? And nobody told ME? I can't say if it's true, but it's delicious.",
       heard_before: "Old news, darling.",
+      caught_you: "Darling, no! That's too false even for me to repeat.",
       convinced: "Blanche cries \"It's Dorian!\", checks where the sofa is, and faints onto it.",
     }
     :conrad => Part {
@@ -52,6 +56,7 @@ pub fn part_of(relative: Relative) -> Part {
       scornful: "What did that cost you, five dollars?",
       cannot_check: "News to me. For all I know you made it up on the stairs.",
       heard_before: "I'm not that drunk yet.",
+      caught_you: "Nice try. Never pass a bad check to a man who writes them.",
       convinced: "Conrad hurls his glass at the nearest wall. \"Damn you, Dorian. I missed you.\"",
     }
     :delphine => Part {
@@ -65,6 +70,7 @@ pub fn part_of(relative: Relative) -> Part {
       scornful: "How cruel, to bring me something so secondhand.",
       cannot_check: "That is a part of Dorian's life that nobody shared with me. I can't tell.",
       heard_before: "It won't break my heart twice.",
+      caught_you: "You looked into my eyes, with whoever's those are, and you lied.",
       convinced: "Delphine slaps you, weeps, and slaps you again. \"Twenty years, Dorian!\"",
     }
     :everett => Part {
@@ -78,6 +84,7 @@ pub fn part_of(relative: Relative) -> Part {
       scornful: "Forgive me, but that is better known than the Psalms.",
       cannot_check: "Nobody has ever confessed that to me, so I really couldn't say.",
       heard_before: "Even I don't give the same sermon twice.",
+      caught_you: "Oh dear. That is false witness, and it's one of the big ten.",
       convinced: "Everett drops to his knees. \"The prodigal! Somebody find me a calf!\"",
     }
   }

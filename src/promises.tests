@@ -47,7 +47,10 @@ fn earnings(season: Game, relative: Relative, memory: Int) -> Int {
   var trial = copy season
   episode = trial.play(:tell(relative, memory)) catch _ { return 0 }
   talk = episode.yours else panic("the player has spoken")
-  talk.reactions.filter(each => each.listener == relative).sum(each => each.verdict.points())
+  reaction =
+    talk.reactions.first_where(each => each.listener == relative) else panic("they were asked")
+  :judged(verdict) = reaction.response else panic("the truth gets a verdict")
+  verdict.points()
 }
 
 test "a memory is offered for a relative just when telling it could move them" (seed: u32) {

@@ -1,7 +1,7 @@
 // What the player knows of a detail's trail, which may leave out the twenty missing years.
 import ./cast { Holder, Relative, is_exposed }
 import ./past
-import ./testimony { Testimony }
+import ./testimony { Lie, Testimony }
 import ./trail { Passage }
 
 pub data Recollection {
@@ -10,11 +10,16 @@ pub data Recollection {
   is_complete: Bool,
   // The unconvinced relatives who are known to be able to check it, and haven't heard it yet.
   audience: List<Relative>,
+  // The player's lie about it, if he has told one. Whether that reached the rival is never known.
+  lie: Lie?,
 }
 
-// A dig uncovers the missing years, and so does putting the memory to a relative who can check it.
+// A dig uncovers the missing years, and so does putting the memory to a relative who can check it,
+// or being caught in a lie about it.
 pub spec fn is_uncovered(detail: Testimony, was_dug: Bool) -> Bool {
-  was_dug or any hearing in detail.hearings { detail.trail.can_check(hearing.listener) }
+  was_dug
+    or detail.catches.size > 0
+    or any hearing in detail.hearings { detail.trail.can_check(hearing.listener) }
 }
 
 // The trail without what the rival has learned, and without the missing years unless it's
@@ -33,14 +38,20 @@ pub fn Recollection.new(detail: Testimony, was_dug: Bool, unconvinced: [Relative
   claim result.passages == visible_part(detail.trail.passages, result.is_complete)
 
   // A relative who weighs a memory goes over its whole history out loud.
-  is_complete = was_dug or detail.hearings.any(hearing => hearing.verdict is not :cannot_check)
+  is_complete = was_dug
+    or not detail.catches.is_empty()
+    or detail.hearings.any(hearing => hearing.verdict is not :cannot_check)
   passages = detail.trail.passages.filter(passage => is_known(passage, is_complete))
   audience = unconvinced.filter(relative => {
-    passages.any(passage => passage.to == :relative(relative) and passage.when is :year(_))
+    shows_a_source(passages, relative)
       and not detail.hearings.any(hearing => hearing.listener == relative)
   })
 
-  Recollection { passages, is_complete, audience }
+  Recollection { passages, is_complete, audience, lie: detail.lie }
+}
+
+fn shows_a_source(passages: [Passage], relative: Relative) -> Bool {
+  passages.any(passage => passage.to == :relative(relative) and passage.when is :year(_))
 }
 
 fn is_known(passage: Passage, is_complete: Bool) -> Bool {
@@ -63,4 +74,9 @@ pub fn Recollection.best_points(self) -> Int {
 
 pub fn Recollection.could_move(self, relative: Relative) -> Bool {
   @audience.has(relative) and @best_points() > 0
+}
+
+// Says whether the player knows that this relative can check it, even if they have heard it since.
+pub fn Recollection.is_known_to(self, relative: Relative) -> Bool {
+  shows_a_source(@passages, relative)
 }

@@ -1,11 +1,11 @@
 // What the player can look at between episodes.
-import ./cast { Relative }
+import ./cast { Outsider, Relative }
 import ./game
 import ./page { Page }
 import ./parts { part_of }
 import ./past { Event }
 import ./recollection { Recollection }
-import ./testimony { points_for }
+import ./testimony { Lie, points_for }
 import ./view { View }
 import ./wording { capitalized, listed, names_of, narrator }
 
@@ -88,6 +88,7 @@ pub fn house(edit out: Page, view: View) {
   convinced = Relative.all.filter(relative => view.standing(relative).is_convinced())
   if not convinced.is_empty() { out.line("Convinced: {names_of(convinced)}.") }
   out.line("Digs left: {view.digs_left}.")
+  out.line("Lies left: {view.lies_left}.")
 }
 
 fn prospects(edit out: Page, view: View, relative: Relative) {
@@ -175,6 +176,17 @@ pub fn history(edit out: Page, view: View, index: Int) {
   if not movable.is_empty() {
     out.paragraph("It could move {names_of(movable)}.", label: "      ")
   }
+
+  if known.lie is some(lie) { your_lie(edit out, memory.false_words, lie) }
+}
+
+fn your_lie(edit out: Page, false_words: Str, lie: Lie) {
+  hearers = names_with(lie.gathering.relatives, lie.gathering.bystander)
+  out.paragraph("Your lie: \"{false_words}\"", label: "      ")
+  out.paragraph(
+    "{hearers} heard you tell it {lie.gathering.room.place} in episode {lie.episode}.",
+    label: "      - ",
+  )
 }
 
 pub fn family(edit out: Page, view: View) {
@@ -202,9 +214,14 @@ fn memory_row(edit out: Page, index: Int, words: Str, known: Recollection) {
 }
 
 fn event_heading(edit out: Page, event: Event) {
-  var witnesses = event.relatives.map(relative => "{relative.title}")
-  if event.outsider is some(outsider) { witnesses.push(outsider.title) }
-  out.paragraph("{event.title}, with {listed(witnesses)}", label: "{event.year}  ")
+  witnesses = names_with(event.relatives, event.outsider)
+  out.paragraph("{event.title}, with {witnesses}", label: "{event.year}  ")
+}
+
+fn names_with(relatives: [Relative], outsider: Outsider?) -> Text {
+  var names = relatives.map(relative => "{relative.title}")
+  if outsider is some(other) { names.push(other.title) }
+  listed(names)
 }
 
 fn worth(known: Recollection) -> Text {

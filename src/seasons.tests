@@ -68,6 +68,7 @@ pub fn erratic_line(season: Game, edit rng: Rng) -> Text {
     3 | 4 => "tell {listener} {(rng.choice(said) else anything) + 1}"
     else => match choose_move(season, :careful) {
       :tell(relative, memory) => "tell {relative.name} {memory + 1}"
+      :plant(relative, memory) => "plant {relative.name} {memory + 1}"
       :wait => "wait"
     }
   }
@@ -141,7 +142,7 @@ fn Model.follow(edit self, episode: Int, speaker: Claimant, talk: Conversation) 
       if account.ways.is_empty() {
         @had_secret.add(listener)
       } else {
-        expect reaction.verdict is :doubtful(named) and Set.of(named) == account.ways
+        expect reaction.response is :judged(:doubtful(named)) and Set.of(named) == account.ways
       }
     }
 

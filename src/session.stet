@@ -3,7 +3,7 @@ import ./cast { Relative }
 import ./commands { Command, Mistake }
 import ./drama
 import ./finale
-import ./game { Game, Move, believes }
+import ./game { AlreadyConvinced, Game, LieRefusal, Move, believes }
 import ./page { Page }
 import ./screens
 import ./view { View, differ_only_in_hidden }
@@ -95,7 +95,12 @@ fn Session.play(edit self, move: Move, edit out: Page) {
 
   // allow(slow-guard): it adds up five relatives' trust, once an episode.
   episode = @season.play(move) catch refusal {
-    out.line("{refusal.relative.title} is already convinced. Save your breath for the others.")
+    out.paragraph(match refusal {
+      AlreadyConvinced(asked) =>
+        "{asked.relative.title} is already convinced. Save your breath for the others."
+      LieRefusal(reason) => reason_not_to_lie(reason)
+    })
+
     return
   }
 
@@ -105,6 +110,14 @@ fn Session.play(edit self, move: Move, edit out: Page) {
     finale.narrate(edit out, @season, ending)
   } else {
     screens.house(edit out, View.new(@season))
+  }
+}
+
+fn reason_not_to_lie(refusal: LieRefusal) -> Text {
+  match refusal {
+    :none_left => "You have no lies left. Even a Vale has limits."
+    :already_told => "You have already lied about that one, and can barely keep it straight."
+    :would_be_caught(checkers) => "{names_of(checkers)} can check that one, and would catch you."
   }
 }
 

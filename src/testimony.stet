@@ -1,5 +1,5 @@
 // What happens when a claimant offers a detail aloud, and how each relative judges it.
-import ./cast { Holder, Outsider, Relative, Scene, is_exposed }
+import ./cast { Claimant, Gathering, Holder, Outsider, Relative, Scene, is_exposed }
 import ./trail { Passage, Trail, was_secret_until }
 
 pub type Verdict = cannot_check | heard_before(Scene) | doubtful(ways: List<Holder>) | certain
@@ -39,8 +39,20 @@ pub proof fn more_doubt_earns_no_more(fewer: List<Holder>, more: List<Holder>) {
 
 pub data Hearing { scene: Scene, listener: Relative, verdict: Verdict }
 
-// One detail's trail, and every time that it has been put to a relative.
-pub type Testimony { pub readonly trail: Trail, pub readonly hearings: List<Hearing> = [] }
+// When the player told a detail's false version, and to whom.
+pub data Lie { episode: Int, gathering: Gathering }
+
+// A relative saw through the false version. The source is how they came to know the truth.
+pub data Catch { liar: Claimant, catcher: Relative, source: Passage }
+
+// One detail's trail, and every time that it has been put to a relative. What became of its false
+// version is kept apart from those, since a lie is neither a way out nor a hearing.
+pub type Testimony {
+  pub readonly trail: Trail,
+  pub readonly hearings: List<Hearing> = [],
+  pub readonly lie: Lie? = none,
+  pub readonly catches: List<Catch> = [],
+}
   // It has only ever moved relatives who could check it.
   claim every hearing in @hearings {
     if hearing.verdict.points() != 0 { @trail.can_check(hearing.listener) }
@@ -157,4 +169,23 @@ pub fn Testimony.leak(edit self, scene: Scene, informer: Holder) {
   }
 
   @trail.pass(informer, :claimant(:rival), :episode(scene.episode))
+}
+
+// The player tells the false version. Returns who caught him.
+pub fn Testimony.plant(edit self, lie: Lie) -> List<Catch> {
+  proved require @lie is none
+
+  @lie = lie
+  caught = catches_among(@trail, :you, lie.gathering.relatives)
+  @catches.extend(caught)
+  caught
+}
+
+fn catches_among(truth: Trail, liar: Claimant, listeners: [Relative]) -> List<Catch> {
+  var caught = List<Catch>()
+  for catcher in listeners {
+    if truth.source_for(catcher) is some(source) { caught.push(Catch { liar, catcher, source }) }
+  }
+
+  caught
 }

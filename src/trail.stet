@@ -62,6 +62,11 @@ pub fn Trail.can_check(self, relative: Relative) -> Bool {
   @passages.any(passage => passage.to == :relative(relative) and passage.when is :year(_))
 }
 
+// Returns how a relative who can check the detail came to know it.
+pub fn Trail.source_for(self, relative: Relative) -> Passage? {
+  @passages.first_where(passage => passage.to == :relative(relative) and passage.when is :year(_))
+}
+
 // Lists the ways that a stranger could have learned the detail, oldest first.
 pub fn Trail.ways(self) -> List<Holder> {
   claim every way in result { is_exposed(way) and @has_reached(way) }

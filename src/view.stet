@@ -6,7 +6,7 @@ import ./past { Event }
 import ./recollection { Recollection, is_uncovered, visible_part }
 import ./testimony { Testimony }
 
-pub data KnownMemory { event: Event, words: Text, recollection: Recollection }
+pub data KnownMemory { event: Event, words: Text, false_words: Text, recollection: Recollection }
 
 pub data View {
   episode: Int,
@@ -14,6 +14,7 @@ pub data View {
   // In the order of Relative.all.
   standings: List<Standing>,
   digs_left: Int,
+  lies_left: Int,
   memories: List<KnownMemory>,
 }
 
@@ -48,6 +49,7 @@ pub fn View.new(season: Game) -> View {
     memories.push(KnownMemory {
       event: memory.event,
       words: memory.words,
+      false_words: memory.false_words,
       recollection: season.recall(i),
     })
   }
@@ -57,6 +59,7 @@ pub fn View.new(season: Game) -> View {
     gatherings: season.gatherings,
     standings: Relative.all.map(relative => season.standing(relative)),
     digs_left: season.digs_left(),
+    lies_left: season.lies_left(),
     memories,
   }
 }
