@@ -16,9 +16,9 @@ pub const lie_penalty = 3
 const pair_percent = 35
 const bystander_percent = 35
 
-// Trust goes up with what the player says, and down with what the rival says and with each lie that
-// the player is caught in.
-pub data Standing { trust: Int = 0, has_heard_secret: Bool = false }
+// Trust goes up with what the player says, and down with each lie that he is caught in. It also
+// goes down with what the rival says, unless the relative has caught him in one.
+pub data Standing { trust: Int = 0, has_heard_secret: Bool = false, has_caught_rival: Bool = false }
 
 pub fn Standing.is_convinced(self) -> Bool { @trust >= trust_needed and @has_heard_secret }
 
@@ -29,7 +29,11 @@ pub type Move =
   | wait
 
 // A source is how the relative knows the truth.
-pub type Response = judged(Verdict) | caught_you(source: Passage)
+pub type Response =
+  | judged(Verdict)
+  | caught_you(source: Passage)
+  | caught_him(source: Passage, refund: Int)
+  | has_caught_him
 
 pub data Reaction { listener: Relative, response: Response, standing: Standing }
 
@@ -136,23 +140,28 @@ pub fn Game.standing(self, relative: Relative) -> Standing {
   claim result.trust == trust_in(@memories, relative)
   claim result.has_heard_secret == had_secret(@memories, relative)
 
-  var standing = Standing {}
+  var standing = Standing {}, taken = 0
   for memory in @memories {
     for hearing in memory.testimony.hearings {
       if hearing.listener != relative { continue }
       match hearing.scene.speaker {
         :you => standing.trust += hearing.verdict.points()
-        :rival => standing.trust -= hearing.verdict.points()
+        :rival => taken += hearing.verdict.points()
       }
 
       if hearing.verdict is :certain { standing.has_heard_secret = true }
     }
 
     for caught in memory.testimony.catches {
-      if caught.catcher == relative { standing.trust -= lie_penalty }
+      if caught.catcher != relative { continue }
+      match caught.liar {
+        :you => standing.trust -= lie_penalty
+        :rival => standing.has_caught_rival = true
+      }
     }
   }
 
+  if not standing.has_caught_rival { standing.trust -= taken }
   standing
 }
 
@@ -249,7 +258,7 @@ pub fn Game.play(edit self, move: Move) -> Episode {
     :wait => none
   }
 
-  rivals = @play_rival()
+  rivals = @play_rival(move)
   @episode += 1
   @gather()
   Episode { yours, rivals }
@@ -264,22 +273,30 @@ fn Game.plant(edit self, memory: Int, gathering: Gathering) -> Conversation {
   proved require 0 <= memory < @memories.size
 
   if @lie_refusal(memory, gathering) is some(refusal) { fail refusal }
-  catches = @memories[memory].testimony.plant(Lie { episode: @episode, gathering })
+  edit detail = @memories[memory].testimony
+  catches = detail.plant(Lie { episode: @episode, gathering })
+  if catches.is_empty() and rival.choose_informer(edit @rng, gathering) is some(informer) {
+    detail.leak_lie(informer)
+  }
+
   reactions = gathering.relatives.map(listener => Reaction {
     listener,
-    response: response_to_lie(listener, catches),
+    response: if source_named_by(listener, catches) is some(source) {
+      :caught_you(source)
+    } else {
+      :judged(:cannot_check)
+    },
     standing: @standing(listener),
   })
 
   Conversation { memory, is_lie: true, gathering, reactions }
 }
 
-fn response_to_lie(listener: Relative, catches: [Catch]) -> Response {
-  caught = catches.first_where(each => each.catcher == listener) else return :judged(:cannot_check)
-  :caught_you(caught.source)
+fn source_named_by(listener: Relative, catches: [Catch]) -> Passage? {
+  catches.first_where(caught => caught.catcher == listener)?.source
 }
 
-fn Game.play_rival(edit self) -> Conversation? {
+fn Game.play_rival(edit self, your_move: Move) -> Conversation? {
   // Anyone whom the player has just convinced walks out on him.
   var audiences = List<Gathering>()
   for gathering in @gatherings {
@@ -287,8 +304,43 @@ fn Game.play_rival(edit self) -> Conversation? {
     audiences.push(Gathering { ..gathering, relatives })
   }
 
-  plan = try rival.choose_plan(@memories, audiences)
+  wary = Relative.all.filter(relative => @standing(relative).has_caught_rival)
+
+  // He falls for a lie in the episode in which it's planted, or never.
+  if your_move is :plant(_, memory)
+      and @memories[memory].testimony.lie_informer is not none
+      and rival.choose_room_for_lie(@memories[memory].testimony.trail, audiences, wary)
+        is some(gathering) {
+    return @repeat_lie(memory, gathering)
+  }
+
+  plan = try rival.choose_plan(@memories, audiences, wary)
   @converse(:rival, plan.memory, plan.gathering)
+}
+
+fn Game.repeat_lie(edit self, memory: Int, gathering: Gathering) -> Conversation {
+  proved require 0 <= memory < @memories.size
+  proved require @memories[memory].testimony.lie_informer is not none
+
+  before = gathering.relatives.map(listener => @standing(listener))
+  listening = gathering.relatives.filter(listener => not @standing(listener).has_caught_rival)
+  catches = @memories[memory].testimony.repeat_lie(listening)
+
+  var reactions = List<Reaction>()
+  for i, listener in gathering.relatives {
+    standing = @standing(listener)
+    response: Response = if before[i].has_caught_rival {
+      :has_caught_him
+    } else if source_named_by(listener, catches) is some(source) {
+      :caught_him(source, standing.trust - before[i].trust)
+    } else {
+      :judged(:cannot_check)
+    }
+
+    reactions.push(Reaction { listener, response, standing })
+  }
+
+  Conversation { memory, is_lie: true, gathering, reactions }
 }
 
 fn Game.converse(edit self, speaker: Claimant, memory: Int, gathering: Gathering) -> Conversation {
@@ -312,10 +364,11 @@ fn Game.converse(edit self, speaker: Claimant, memory: Int, gathering: Gathering
     more_hearings_keep_belief(old @memories, @memories, memory, hearings, relative)
   }
 
-  reactions = hearings.map(hearing => Reaction {
-    listener: hearing.listener,
-    response: :judged(hearing.verdict),
-    standing: @standing(hearing.listener),
+  reactions = hearings.map(hearing => {
+    standing = @standing(hearing.listener)
+    is_ignored = speaker == :rival and standing.has_caught_rival
+    response: Response = if is_ignored { :has_caught_him } else { :judged(hearing.verdict) }
+    Reaction { listener: hearing.listener, response, standing }
   })
 
   Conversation { memory, gathering, reactions }

@@ -114,3 +114,70 @@ test "a relative who has heard the true memory is still known to be able to chec
   var show = season_after(["tell a 19"])
   expect ask(edit show, "plant augusta 19").starts_with("Augusta can check that one")
 }
+
+test "the rival repeats a lie in the first of the best rooms, and gives back what he took" {
+  var show = season_after(["tell a 19", "tell b 4"])
+  text = ask(edit show, "plant blanche 1")
+  expect tallies(text)
+    == ["lie 1, can't check it: 0, so trust is 3", "lie 1, caught him: +3, so trust is 0"]
+  expect show.season.memories[0].testimony.lie_informer == :outsider(:housekeeper)
+  expect text.contains(
+    "corners Conrad in the library. RIVAL The hurricane at the lighthouse. I confessed nothing"
+  )
+  expect text.contains("I was there in 1958. [lie 1, caught him")
+
+  house = ask(edit show, "look")
+  expect house.starts_with("=== EPISODE 4 ") and house.ends_with("Lies left: 1.")
+  expect house.count("has caught him") == 1
+  expect house.contains("Conrad trust 0 of 7, needs a secret, has caught him")
+
+  history = ask(edit show, "recall 1")
+  expect history.contains("(worth 5)") and not history.contains("?")
+  expect history.contains("It could move Conrad and Delphine. Your lie: \"I confessed nothing")
+}
+
+test "those who have caught him are never moved by him, and he doesn't seek them out" {
+  var show = season_after([])
+  text = ask(edit show, "plant blanche 19")
+  expect text.contains("corners Augusta and Everett in the library.")
+  expect text.count("[lie 19, caught him: 0, so trust is 0]") == 2
+
+  var later = ""
+  while not show.is_over() {
+    later.add(ask(edit show, "wait"))
+    expect show.season.standing(:augusta).trust == 0 and show.season.standing(:everett).trust == 0
+  }
+
+  expect later.contains(", has caught him: 0, so trust is 0]")
+  for company in later.split_text("corners ").list()[1..].map(rest => rest.cut_text(" RIVAL ").0) {
+    expect ["Blanche", "Conrad", "Delphine"].any(name => company.contains(name))
+  }
+}
+
+test "he doesn't fall for a lie if he has the true memory" {
+  var show = season_after([])
+  text = ask(edit show, "plant blanche 6")
+  expect show.season.memories[5].testimony.lie_informer is not none
+  expect text.contains("corners Augusta and Everett in the library.")
+  expect tallies(text)[1].starts_with("memory 11, ")
+  expect not wait_to_the_end(edit show).contains(show.season.memories[5].false_words)
+}
+
+test "he never says a lie that nobody carried to him" {
+  var show = season_after(["tell a 19"])
+  text = ask(edit show, "plant blanche 1")
+  expect show.season.memories[0].testimony.lie_informer is none
+  expect text.contains("corners Conrad on the terrace")
+    and tallies(text)[1].starts_with("memory 6, ")
+  expect not wait_to_the_end(edit show).contains(show.season.memories[0].false_words)
+}
+
+test "catching him can convince a relative, even one who has heard the true memory" {
+  var show = season_after(["tell a 19", "tell b 4", "tell c 5", "tell d 8", "tell b 3"])
+  text = ask(edit show, "plant delphine 4")
+  expect text.contains("corners Blanche on the terrace.")
+  expect text.contains("[lie 4, caught him: +3, so trust is 8]")
+  expect text.contains("Blanche is CONVINCED.")
+  expect ask(edit show, "plant blanche 9").starts_with("Blanche is already convinced.")
+  expect show.season.episode == 7 and show.season.lies_left() == 1
+}

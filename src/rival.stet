@@ -44,12 +44,17 @@ pub fn choose_informer(edit rng: Rng, gathering: Gathering) -> Holder? {
 
 pub data Plan { memory: Int, gathering: Gathering }
 
-spec fn takings(memory: Memory, gathering: Gathering) -> Int {
-  gathering.relatives.sum(listener => memory.testimony.verdict(listener).points())
+spec fn takings(memory: Memory, gathering: Gathering, wary: [Relative]) -> Int {
+  gathering.relatives.sum(listener => if wary.has(listener) {
+    0
+  } else {
+    memory.testimony.verdict(listener).points()
+  })
 }
 
-// Returns the most persuasive thing that he can say, or none if nothing would move anyone.
-pub fn choose_plan(memories: [Memory], gatherings: [Gathering]) -> Plan? {
+// Returns the most persuasive thing that he can say, or none if nothing would move anyone. The wary
+// are those who have caught him in a lie.
+pub fn choose_plan(memories: [Memory], gatherings: [Gathering], wary: [Relative]) -> Plan? {
   claim if result is some(plan) {
     0 <= plan.memory < memories.size
       and memories[plan.memory].testimony.trail.has_reached(:claimant(:rival))
@@ -58,7 +63,7 @@ pub fn choose_plan(memories: [Memory], gatherings: [Gathering]) -> Plan? {
 
   // Nothing that he knows would earn more anywhere, and he only speaks if it earns something.
   spec earned = if result is some(plan) {
-    takings(memories[plan.memory], plan.gathering)
+    takings(memories[plan.memory], plan.gathering, wary)
   } else {
     0
   }
@@ -66,19 +71,19 @@ pub fn choose_plan(memories: [Memory], gatherings: [Gathering]) -> Plan? {
   claim if result is not none { earned > 0 }
   claim every memory in memories {
     if memory.testimony.trail.has_reached(:claimant(:rival)) {
-      every gathering in gatherings { takings(memory, gathering) <= earned }
+      every gathering in gatherings { takings(memory, gathering, wary) <= earned }
     }
   }
 
   var best: Plan? = none, best_points = 0
   for i, memory in memories {
     invariant best_points
-      == if best is some(plan) { takings(memories[plan.memory], plan.gathering) } else { 0 }
+      == if best is some(plan) { takings(memories[plan.memory], plan.gathering, wary) } else { 0 }
 
     // No memory so far would earn more than the best plan.
     invariant every earlier in memories[..i] {
       if earlier.testimony.trail.has_reached(:claimant(:rival)) {
-        every gathering in gatherings { takings(earlier, gathering) <= best_points }
+        every gathering in gatherings { takings(earlier, gathering, wary) <= best_points }
       }
     }
 
@@ -86,13 +91,36 @@ pub fn choose_plan(memories: [Memory], gatherings: [Gathering]) -> Plan? {
     spec to_beat = best_points
     for j, gathering in gatherings {
       invariant best_points >= to_beat
-      invariant every earlier in gatherings[..j] { takings(memory, earlier) <= best_points }
+      invariant every earlier in gatherings[..j] { takings(memory, earlier, wary) <= best_points }
 
-      points = gathering.relatives.sum(listener => memory.testimony.verdict(listener).points())
+      points = gathering.relatives.sum(listener => if wary.has(listener) {
+        0
+      } else {
+        memory.testimony.verdict(listener).points()
+      })
+
       if points > best_points {
         best = Plan { memory: i, gathering }
         best_points = points
       }
+    }
+  }
+
+  best
+}
+
+// Returns where he repeats a lie that has reached him, or none if he doesn't fall for it. He takes
+// it for the truth, so he looks for the most relatives who can check it and will still listen.
+pub fn choose_room_for_lie(truth: Trail, gatherings: [Gathering], wary: [Relative]) -> Gathering? {
+  if truth.has_reached(:claimant(:rival)) { return none }
+
+  var best: Gathering? = none, best_count = 0
+  for gathering in gatherings {
+    count =
+      gathering.relatives.count(listener => truth.can_check(listener) and not wary.has(listener))
+    if count > best_count {
+      best = gathering
+      best_count = count
     }
   }
 

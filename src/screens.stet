@@ -94,7 +94,10 @@ pub fn house(edit out: Page, view: View) {
 fn prospects(edit out: Page, view: View, relative: Relative) {
   standing = view.standing(relative)
   need = if standing.has_heard_secret { "has heard a secret" } else { "needs a secret" }
-  out.line("  {relative.title.pad_end(10)}trust {standing.trust} of {game.trust_needed}, {need}")
+  mark = if standing.has_caught_rival { ", has caught him" } else { "" }
+  out.line(
+    "  {relative.title.pad_end(10)}trust {standing.trust} of {game.trust_needed}, {need}{mark}"
+  )
 
   var secrets = List<Text>(), hopes = List<Text>(), leaked = List<Text>()
   for i, memory in view.memories {

@@ -51,6 +51,8 @@ pub type Testimony {
   pub readonly trail: Trail,
   pub readonly hearings: List<Hearing> = [],
   pub readonly lie: Lie? = none,
+  // Who carried the lie to the rival, if anyone did.
+  pub readonly lie_informer: Holder? = none,
   pub readonly catches: List<Catch> = [],
 }
   // It has only ever moved relatives who could check it.
@@ -177,6 +179,23 @@ pub fn Testimony.plant(edit self, lie: Lie) -> List<Catch> {
 
   @lie = lie
   caught = catches_among(@trail, :you, lie.gathering.relatives)
+  @catches.extend(caught)
+  caught
+}
+
+// Someone who heard the lie, which nobody caught, repeats it to the rival.
+pub fn Testimony.leak_lie(edit self, informer: Holder) {
+  proved require @lie is some(lie) and lie.gathering.has(informer)
+  proved require @catches.is_empty()
+
+  @lie_informer = informer
+}
+
+// The rival says the false version to these relatives. Returns who caught him.
+pub fn Testimony.repeat_lie(edit self, listeners: [Relative]) -> List<Catch> {
+  proved require @lie_informer is not none
+
+  caught = catches_among(@trail, :rival, listeners)
   @catches.extend(caught)
   caught
 }
