@@ -2,6 +2,7 @@
 import ./cast { Relative }
 import ./game { Ending, Game }
 import ./page { Page }
+import ./trail { Passage }
 import ./wording { capitalized, names_of, narrator }
 
 pub fn narrate(edit out: Page, season: Game, ending: Ending) {
@@ -50,12 +51,17 @@ fn outcome(season: Game, ending: Ending) -> Text {
   }
 }
 
-// Gives the route by which the rival came by each memory that he used.
+// Gives the route by which the rival came by each memory that he used, and each lie that he
+// repeated.
 fn reveal_sources(edit out: Page, season: Game) {
   used = season.memories.filter(
     memory => memory.testimony.hearings.any(hearing => hearing.scene.speaker == :rival)
   )
-  if used.is_empty() {
+
+  // He only repeats a lie to someone who will catch him.
+  repeated =
+    season.memories.filter(memory => memory.testimony.catches.any(caught => caught.liar == :rival))
+  if used.is_empty() and repeated.is_empty() {
     out.line("He never found a single thing to say.")
     return
   }
@@ -63,10 +69,18 @@ fn reveal_sources(edit out: Page, season: Game) {
   out.line("HOW HE KNEW")
   for memory in used {
     route = memory.testimony.trail.route_back_from(:claimant(:rival)).reversed()
-    out.paragraph("\"{memory.words}\"", label: "  ")
-    out.paragraph(
-      route.map(passage => "{capitalized(narrator.passage(passage))}.").join(" "),
-      label: "      ",
-    )
+    trace_route(edit out, "\"{memory.words}\"", route)
   }
+
+  for memory in repeated {
+    trace_route(edit out, "Your lie: \"{memory.false_words}\"", memory.testimony.lie_route())
+  }
+}
+
+fn trace_route(edit out: Page, heading: Str, route: [Passage]) {
+  out.paragraph(heading, label: "  ")
+  out.paragraph(
+    route.map(passage => "{capitalized(narrator.passage(passage))}.").join(" "),
+    label: "      ",
+  )
 }

@@ -50,3 +50,13 @@ test "every ending shows the whole route of each memory that the rival used" {
 
   expect endings.size == Ending.all.size
 }
+
+test "a rival who only ever repeated a lie did find something to say" {
+  var season = game.game_with([game.secret_of([:conrad])])
+  _ = game.plant_for(edit season, [:conrad], 0)
+  while season.ending() is none { expect season.play(:wait).rivals is none }
+
+  text = finale_of(season, :cast_out)
+  expect text.contains("HOW HE KNEW Your lie: \"It snowed.\"")
+  expect not text.contains("It rained.") and not text.contains("never found")
+}

@@ -23,7 +23,7 @@ fn secret() -> Memory { memory_passed_to([]) }
 
 fn written_down() -> Memory { memory_passed_to([:papers(:blanche)]) }
 
-fn game_with(memories: [Memory]) -> Game {
+pub fn game_with(memories: [Memory]) -> Game {
   var game = Game { memories: copy memories, rng: random.new(1) }
   game.gather()
   game
@@ -207,4 +207,23 @@ test "left alone with any relative, the player can convince them" (seed: u32) {
 
 test "season 15866077's first past, in which Conrad could only reach 6, isn't used" {
   check_anyone_can_be_convinced(15866077)
+}
+
+// Only these relatives witnessed this memory, and it went no further.
+pub fn secret_of(relatives: [Relative]) -> Memory {
+  var record = Trail.new(1960)
+  for relative in relatives { record.pass(:event, :relative(relative), :year(1960)) }
+  Memory { ..secret(), testimony: Testimony.new(record) }
+}
+
+// Lies about a memory to Blanche, with Sven in earshot and these relatives together in another
+// room.
+pub fn plant_for(edit game: Game, relatives: [Relative], memory: Int) -> Episode {
+  game.gatherings = [
+    Gathering { room: :crypt, relatives: [:blanche], bystander: :chauffeur },
+    Gathering { room: :library, relatives: copy relatives, bystander: none },
+  ]
+  episode = game.play(:plant(:blanche, memory))
+  expect game.memories[memory].testimony.lie_informer is not none
+  episode
 }

@@ -181,3 +181,12 @@ test "catching him can convince a relative, even one who has heard the true memo
   expect ask(edit show, "plant blanche 9").starts_with("Blanche is already convinced.")
   expect show.season.episode == 7 and show.season.lies_left() == 1
 }
+
+test "the ending traces a lie that he repeated" {
+  var show = season_after(["plant blanche 19"])
+  expect wait_to_the_end(edit show).contains(
+    "Your lie: \"I had no idea of the way out, so I bribed the canary.\" "
+      + "You said it aloud in the family crypt in episode 1. Mrs. Pike heard it said in episode 1. "
+      + "Mrs. Pike told the other Dorian in episode 1. You have lost"
+  )
+}

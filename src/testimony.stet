@@ -1,6 +1,6 @@
 // What happens when a claimant offers a detail aloud, and how each relative judges it.
 import ./cast { Claimant, Gathering, Holder, Outsider, Relative, Scene, is_exposed }
-import ./trail { Passage, Trail, was_secret_until }
+import ./trail { Passage, Trail, When, was_secret_until }
 
 pub type Verdict = cannot_check | heard_before(Scene) | doubtful(ways: List<Holder>) | certain
 
@@ -198,6 +198,20 @@ pub fn Testimony.repeat_lie(edit self, listeners: [Relative]) -> List<Catch> {
   caught = catches_among(@trail, :rival, listeners)
   @catches.extend(caught)
   caught
+}
+
+// Returns the passages by which the lie went from the player to the rival. It's empty if it never
+// did.
+pub fn Testimony.lie_route(self) -> List<Passage> {
+  lie = @lie else return []
+  informer = @lie_informer else return []
+  scene: Holder = :scene(Scene { episode: lie.episode, speaker: :you, room: lie.gathering.room })
+  when: When = :episode(lie.episode)
+  [
+    Passage { from: :claimant(:you), to: scene, when },
+    Passage { from: scene, to: informer, when },
+    Passage { from: informer, to: :claimant(:rival), when },
+  ]
 }
 
 fn catches_among(truth: Trail, liar: Claimant, listeners: [Relative]) -> List<Catch> {
