@@ -21,6 +21,7 @@ In season 1, `tell augusta 19` begins:
 | Type | To |
 |-|-|
 | `tell NAME N` | offer memory N to a relative and everyone with them, which takes the episode |
+| `plant NAME N` | tell them a false version of memory N instead, twice a season, which takes the episode |
 | `wait` | let the episode pass |
 | `dig N` | find where memory N went while you were away, five times a season |
 | `memories [NAME]`, `recall N` | list your memories, or see what you know of one's history |
@@ -36,6 +37,21 @@ that has it is a way out, and so is each time that it has been said aloud since 
 Your rival speaks after you, and what he earns comes off your trust. He may use what you have just
 said, if someone in the room carries it to him. A relative is convinced for good at 7 trust, once
 they have heard a secret. Convince all five to win.
+
+### Lies
+You can trap your rival with two lies a season, about different memories. A lie is refused, at no
+cost, if the history that you know shows that someone in the room can check the memory. If someone
+can and you didn't know, they catch you and lose 3 trust, and the lie goes no further.
+
+Otherwise it may reach your rival, with the same luck as a secret. He falls for it unless he has the
+true memory, or nobody is left to catch him. In place of his move, he says it in the room with the
+most relatives who can check it and haven't caught him before, or the first such room in a tie. Each
+of them gets back all the trust that he has taken, which may convince them, and nothing that he says
+moves them again. A true memory that he says in front of them still counts as heard, and as a way
+out.
+
+A lie is no way out for the true memory, and doesn't count as hearing it. Catching either of you
+uncovers that memory's history. In season 1, try `tell a 19`, `tell b 4` and `plant blanche 1`.
 
 ## What's proved
 The proofs are about calls that return. That the game never crashes is only tested.

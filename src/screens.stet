@@ -23,7 +23,9 @@ pub fn opening(edit out: Page, seed: u32) {
   out.line()
   out.paragraph("""
     Tell them things that no stranger could know. But secrets have got out while you were away,
-    and anything that you say aloud may reach your rival.
+    and anything that you say aloud may reach your rival. So may a lie. You can "plant"
+    {game.lie_allowance} lies, and whoever catches him repeating one never believes him again. Just
+    don't tell one to someone who knows better.
     """)
   out.line()
   out.paragraph("""
@@ -34,6 +36,7 @@ pub fn opening(edit out: Page, seed: u32) {
 
 const command_help: List<(Text, Text)> = [
   ("tell NAME N", "Offer memory N to a relative and all who are with them. Takes the episode."),
+  ("plant NAME N", "Tell them a false version of memory N instead. Takes the episode."),
   ("wait", "Let the episode pass."),
   (
     "dig N",
@@ -69,6 +72,25 @@ pub fn help(edit out: Page) {
     Your rival is judged in the same way, and what he earns comes off your trust. A relative is
     convinced for good once their trust is {game.trust_needed} and they have heard a secret from
     you.
+    """)
+  out.line()
+  out.paragraph("""
+    You have {game.lie_allowance} LIES a season, about different memories. Each relative in the room
+    who can check the memory catches you, which costs {game.lie_penalty} trust, and the lie goes no
+    further. It's refused, at no cost, if you already know that one of them can.
+    """)
+  out.line()
+  out.paragraph("""
+    A lie that nobody catches may reach your rival, as a secret would. Unless he has the true memory,
+    or nobody is left to catch him, he repeats it in place of his move, in the first room where
+    the most will catch him. Each of them gets back all the trust that he has taken, and nothing he
+    says moves them again. A true memory that he says to them still counts as heard, and as a way
+    out.
+    """)
+  out.line()
+  out.paragraph("""
+    A lie is no way out for the true memory, and doesn't count as hearing it. Catching either Dorian
+    uncovers that memory's history.
     """)
 }
 

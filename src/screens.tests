@@ -40,3 +40,11 @@ test "a memory drops off a relative's list once they have heard it" {
   expect not shown((edit out) => memories(edit out, View.new(season), :augusta))
     .any(line => line.ends_with(words))
 }
+
+test "the opening and the help explain lies" {
+  expect shown((edit out) => opening(edit out, 1)).join(" ").contains("You can \"plant\" 2 lies")
+
+  rules = shown((edit out) => help(edit out)).join(" ")
+  expect rules.contains("plant NAME N") and rules.contains("You have 2 LIES a season")
+  expect rules.contains("costs 3 trust") and rules.contains("gets back all the trust")
+}
