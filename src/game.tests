@@ -227,3 +227,36 @@ pub fn plant_for(edit game: Game, relatives: [Relative], memory: Int) -> Episode
   expect game.memories[memory].testimony.lie_informer is not none
   episode
 }
+
+test "a lie reaches the rival with just the luck that a secret would" (seed: u32) {
+  room = Gathering {
+    room: :library,
+    relatives: [:conrad, :everett],
+    bystander: each(none, :medium),
+  }
+
+  var honest = Game { memories: [secret_of([:augusta])], gatherings: [room], rng: random.new(seed) }
+  var lying = copy honest
+  _ = honest.play(:tell(:conrad, 0))
+  _ = lying.play(:plant(:conrad, 0))
+
+  route = honest.memories[0].testimony.trail.route_back_from(:claimant(:rival))
+  expect lying.memories[0].testimony.lie_informer == route.first()?.from
+  expect lying.gatherings == honest.gatherings
+}
+
+test "he doesn't fall for a lie when nobody is left to catch him, then or later" {
+  var game = game_with([secret_of([:conrad]), secret_of([:conrad])])
+  expect plant_for(edit game, [:conrad], 0).rivals is some(talk) and talk.is_lie
+  expect plant_for(edit game, [:conrad], 1).rivals is none
+  while game.ending() is none { expect game.play(:wait).rivals is none }
+}
+
+test "a relative who has caught him ignores his second lie, and gets nothing more back" {
+  var game = game_with([secret_of([:conrad]), secret_of([:conrad, :delphine])])
+  _ = plant_for(edit game, [:conrad], 0)
+  talk =
+    plant_for(edit game, [:conrad, :delphine, :everett], 1).rivals else panic("he falls for it")
+  expect talk.reactions.map(reaction => reaction.response)
+    is [:has_caught_him, :caught_him(_, 0), :judged(:cannot_check)]
+}

@@ -1,7 +1,7 @@
 // Whole seasons, played by stand-ins who see only what a player sees.
 import random { Rng }
 import ./cast { Claimant, Gathering, Holder, Relative }
-import ./game { Conversation, Game, Move }
+import ./game { Conversation, Episode, Game, Move, Reaction }
 
 type Style =
   | careless  // says anything that the listener can check
@@ -106,23 +106,42 @@ test "care wins most seasons, but not all, and carelessness hardly any" {
 }
 
 // A plain account of one memory, kept from the rules' words and the generated past alone.
-data Account { checkers: Set<Relative>, ways: Set<Holder>, heard_by: Set<Relative> = Set() }
+data Account {
+  checkers: Set<Relative>,
+  // Those who could check it before the player left.
+  early_checkers: Set<Relative> = Set(),
+  ways: Set<Holder>,
+  heard_by: Set<Relative> = Set(),
+  is_uncovered: Bool = false,
+}
 
-data Model { accounts: List<Account>, trust: List<Int>, had_secret: Set<Relative> = Set() }
+data Model {
+  accounts: List<Account>,
+  trust: List<Int>,
+  // What the rival has taken from each relative.
+  taken: List<Int>,
+  had_secret: Set<Relative> = Set(),
+  caught_him: Set<Relative> = Set(),
+  lied_about: Set<Int> = Set(),
+}
 
 fn Model.new(season: Game) -> Model {
   var accounts = List<Account>()
   for memory in season.memories {
     var account = Account { checkers: Set(), ways: Set() }
     for passage in memory.testimony.trail.passages {
-      if passage.to is :relative(relative) { account.checkers.add(relative) }
+      if passage.to is :relative(relative) {
+        account.checkers.add(relative)
+        if passage.when is :year(year) and year < 1967 { account.early_checkers.add(relative) }
+      }
+
       if passage.to is :outsider(_) | :papers(_) | :press(_) { account.ways.add(passage.to) }
     }
 
     accounts.push(account)
   }
 
-  Model { accounts, trust: List.filled(5, 0) }
+  Model { accounts, trust: List.filled(5, 0), taken: List.filled(5, 0) }
 }
 
 fn Model.is_convinced(self, relative: Relative) -> Bool {
@@ -132,13 +151,21 @@ fn Model.is_convinced(self, relative: Relative) -> Bool {
 fn Model.follow(edit self, episode: Int, speaker: Claimant, talk: Conversation) {
   expect talk.reactions.map(reaction => reaction.listener) == talk.gathering.relatives
   expect not talk.gathering.relatives.any(listener => @is_convinced(listener))
+  if talk.is_lie {
+    for reaction in talk.reactions { @follow_lie(speaker, talk.memory, reaction) }
+    return
+  }
 
   edit account = @accounts[talk.memory]
   for reaction in talk.reactions {
     listener = reaction.listener
-    if account.checkers.has(listener) and not account.heard_by.has(listener) {
+    is_ignored = speaker == :rival and @caught_him.has(listener)
+    expect (reaction.response is :has_caught_him) == is_ignored
+    if account.checkers.has(listener) { account.is_uncovered = true }
+    if account.checkers.has(listener) and not account.heard_by.has(listener) and not is_ignored {
       points = [5, 3, 2, 1, 0][min(account.ways.size, 4)]
       @trust[Int(listener)] += if speaker == :you { points } else { -points }
+      if speaker == :rival { @taken[Int(listener)] += points }
       if account.ways.is_empty() {
         @had_secret.add(listener)
       } else {
@@ -154,6 +181,56 @@ fn Model.follow(edit self, episode: Int, speaker: Claimant, talk: Conversation) 
   if talk.gathering.bystander is some(outsider) { account.ways.add(:outsider(outsider)) }
 }
 
+fn Model.follow_lie(edit self, speaker: Claimant, memory: Int, reaction: Reaction) {
+  listener = reaction.listener
+  @lied_about.add(memory)
+  if speaker == :rival and @caught_him.has(listener) {
+    expect reaction.response is :has_caught_him
+  } else if not @accounts[memory].checkers.has(listener) {
+    expect reaction.response is :judged(:cannot_check)
+  } else if speaker == :you {
+    expect reaction.response is :caught_you(_)
+    @trust[Int(listener)] -= 3
+    @accounts[memory].is_uncovered = true
+  } else {
+    expect reaction.response is :caught_him(_, refund) and refund == @taken[Int(listener)]
+    @trust[Int(listener)] += @taken[Int(listener)]
+    @caught_him.add(listener)
+    @accounts[memory].is_uncovered = true
+  }
+
+  expect reaction.standing.trust == @trust[Int(listener)]
+}
+
+fn Model.refuses_lie(self, gatherings: [Gathering], listener: Relative, memory: Int) -> Bool {
+  account = @accounts[memory]
+  known = if account.is_uncovered { account.checkers } else { account.early_checkers }
+  @lied_about.size == 2
+    or @lied_about.has(memory)
+    or gatherings.any(
+      room => room.relatives.has(listener) and room.relatives.any(each => known.has(each))
+    )
+}
+
+// Returns where the rival should repeat the lie that the player has just told, if anywhere.
+fn Model.trap(self, season: Game, gatherings: [Gathering], yours: Conversation?) -> Gathering? {
+  talk = try yours
+  if not talk.is_lie { return none }
+
+  detail = season.memories[talk.memory].testimony
+  checkers = @accounts[talk.memory].checkers
+  informer = try detail.lie_informer
+  expect talk.gathering.has(informer)
+    and not talk.gathering.relatives.any(each => checkers.has(each))
+  if detail.trail.has_reached(:claimant(:rival)) { return none }
+
+  counts = gatherings.map(
+    room => room.relatives.count(each => checkers.has(each) and not @caught_him.has(each))
+  )
+  most = counts.max() else panic("the house is empty")
+  if most == 0 { none } else { gatherings[try counts.find(most)] }
+}
+
 // Returns the most that the rival could earn in these rooms, with the memories that he has.
 fn Model.best_takings(self, season: Game, gatherings: [Gathering]) -> Int {
   var best = 0
@@ -165,6 +242,7 @@ fn Model.best_takings(self, season: Game, gatherings: [Gathering]) -> Int {
         account.checkers.has(relative)
           and not account.heard_by.has(relative)
           and not @is_convinced(relative)
+          and not @caught_him.has(relative)
       })
 
       best = max(best, moved * [5, 3, 2, 1, 0][min(account.ways.size, 4)])
@@ -181,15 +259,43 @@ fn check_leaks(before: Game, after: Game, yours: Conversation?) {
       before.memories[i].testimony.trail.passages.size..
     ] {
       if passage.to != :claimant(:rival) { continue }
-      expect yours is some(talk) and talk.memory == i and talk.gathering.has(passage.from)
+      expect yours is some(talk)
+        and not talk.is_lie
+        and talk.memory == i
+        and talk.gathering.has(passage.from)
     }
   }
 }
 
-type MemoryIndex = Int where 0 <= it < 24
-type Step = play_well | tell(Relative, MemoryIndex) | repeat(Relative) | wait
+fn Model.follow_usual_move(edit self, before: Game, season: Game, episode: Episode) {
+  trust_after_his_best = @trust.sum() - @best_takings(season, before.gatherings)
+  expect (episode.rivals is none) == (trust_after_his_best == @trust.sum())
+  if episode.rivals is some(talk) {
+    expect not talk.is_lie
+    @follow(before.episode, :rival, talk)
+    expect @trust.sum() == trust_after_his_best
 
-test "a whole season agrees with a plain account of the rules" (seed: u32, steps: [Step; 12]) {
+    // He had it from his homework, or it was overheard when the player said it.
+    route = season.memories[talk.memory].testimony.trail.route_back_from(:claimant(:rival))
+    expect route[0].from is :outsider(_) | :papers(_) | :press(_) and route[0].when == :year(1987)
+      or route[1].from is :scene(scene)
+        and scene.speaker == :you
+        and route[0].when == :episode(scene.episode)
+  }
+}
+
+type MemoryIndex = Int where 0 <= it < 24
+
+type Step =
+  | play_well
+  | tell(Relative, MemoryIndex)
+  | repeat(Relative)
+  | plant(Relative, MemoryIndex)
+  | wait
+
+// Returns every reaction in the season.
+fn check_season(seed: u32, steps: [Step]) -> List<Reaction> {
+  var reactions = List<Reaction>()
   var season = Game.new(seed), model = Model.new(season), last_told = 0
   for step in steps {
     if season.ending() is not none { break }
@@ -197,11 +303,17 @@ test "a whole season agrees with a plain account of the rules" (seed: u32, steps
       :play_well => choose_move(season, :careful)
       :tell(listener, memory) => :tell(listener, memory)
       :repeat(listener) => :tell(listener, last_told)
+      :plant(listener, memory) => :plant(listener, memory)
       :wait => :wait
     }
 
-    if move is :tell(listener, _) and model.is_convinced(listener) {
+    if move is :tell(listener, _) | :plant(listener, _) and model.is_convinced(listener) {
       expect season.play(move) fails game.AlreadyConvinced { .. }
+      continue
+    }
+
+    if move is :plant(listener, memory) and model.refuses_lie(season.gatherings, listener, memory) {
+      expect season.play(move) fails game.LieRefusal(_)
       continue
     }
 
@@ -210,31 +322,58 @@ test "a whole season agrees with a plain account of the rules" (seed: u32, steps
     check_leaks(before, season, episode.yours)
     expect (episode.yours is none) == (move is :wait)
     if episode.yours is some(talk) {
-      expect move is :tell(listener, memory)
+      expect talk.is_lie == (move is :plant(_, _))
+      expect move is :tell(listener, memory) | :plant(listener, memory)
         and talk.memory == memory
         and talk.gathering.relatives.has(listener)
       expect before.gatherings.has(talk.gathering)
       model.follow(before.episode, :you, talk)
       last_told = talk.memory
+      reactions.extend(talk.reactions)
     }
 
-    trust_after_his_best = model.trust.sum() - model.best_takings(season, before.gatherings)
-    expect (episode.rivals is none) == (trust_after_his_best == model.trust.sum())
-    if episode.rivals is some(talk) {
+    if model.trap(season, before.gatherings, episode.yours) is some(room) {
+      talk = episode.rivals else panic("he should have fallen for it")
+      expect talk.is_lie and talk.gathering == room
+      expect move is :plant(_, memory) and talk.memory == memory
       model.follow(before.episode, :rival, talk)
-      expect model.trust.sum() == trust_after_his_best
-
-      // He had it from his homework, or it was overheard when the player said it.
-      route = season.memories[talk.memory].testimony.trail.route_back_from(:claimant(:rival))
-      expect route[0].from is :outsider(_) | :papers(_) | :press(_) and route[0].when == :year(1987)
-        or route[1].from is :scene(scene)
-          and scene.speaker == :you
-          and route[0].when == :episode(scene.episode)
+    } else {
+      model.follow_usual_move(before, season, episode)
     }
 
+    if episode.rivals is some(talk) { reactions.extend(talk.reactions) }
+    expect season.lies_left() == 2 - model.lied_about.size
+    for i, account in model.accounts { expect season.recall(i).is_complete == account.is_uncovered }
     for relative in Relative.all {
       expect season.standing(relative).trust == model.trust[Int(relative)]
       expect season.is_convinced(relative) == model.is_convinced(relative)
+      expect season.standing(relative).has_caught_rival == model.caught_him.has(relative)
     }
   }
+
+  reactions
+}
+
+test "a whole season agrees with a plain account of the rules" (seed: u32, steps: [Step; 12]) {
+  _ = check_season(seed, steps)
+}
+
+test "so do seasons that are full of attempts to lie, in which every kind of catch comes up" {
+  set_time_limit(120s)
+  var reactions = List<Reaction>()
+  for seed in 0..300 {
+    var rng = random.new(seed)
+    steps: List<Step> = List.filled_by(24, _ => match rng.below(4) {
+      0 => Step.plant(Relative.all[rng.below(5)], rng.below(24))
+      1 => Step.repeat(Relative.all[rng.below(5)])
+      else => Step.play_well
+    })
+
+    reactions.extend(check_season(u32(seed), steps))
+  }
+
+  expect reactions.any(each => each.response is :caught_you(_) and each.standing.has_caught_rival)
+  expect reactions.any(each => each.response is :caught_him(_, 0))
+  expect reactions.any(each => each.response is :caught_him(_, _) and each.standing.is_convinced())
+  expect reactions.any(each => each.response is :has_caught_him)
 }
