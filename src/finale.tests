@@ -24,11 +24,14 @@ test "the finale gives a route for all that the rival said, and nothing else" (s
 test "every ending shows the whole route of each memory that the rival used" {
   var endings = Set<Ending>()
   for seed in 0..150 {
-    var out = Page.new(), rng = random.new(seed)
+    var out = Page.new(), rng = random.new(seed), repeated = ""
     var show = Session.new(u32(seed), edit out)
     while not show.is_over() {
       out = Page.new()
       show.respond(erratic_line(show.season, edit rng), edit out)
+      scenes =
+        out.lines.join(" ").words().list().join(" ").cut_text("===").0.cut_text("MEANWHILE").1
+      repeated.add(scenes else "")
     }
 
     endings.add(show.season.ending() else panic("nobody quit"))
@@ -37,6 +40,7 @@ test "every ending shows the whole route of each memory that the rival used" {
     for memory in show.season.memories {
       was_used = memory.testimony.hearings.any(hearing => hearing.scene.speaker == :rival)
       expect text.contains(memory.words) == was_used
+      expect text.contains(memory.false_words) == repeated.contains(memory.false_words)
       if not was_used { continue }
 
       var route = ""

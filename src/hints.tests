@@ -8,7 +8,7 @@ import ./parts { part_of }
 import ./seasons { erratic_line }
 import ./session { Session }
 import ./trail { Passage }
-import ./wording { capitalized, names_of, narrator }
+import ./wording { capitalized, listed, names_of, narrator }
 
 data Hint { is_sure: Bool, history: List<Passage>, points: Int, audience: List<Relative> }
 
@@ -18,7 +18,9 @@ fn hint_for(season: Game, memory: Int) -> Hint {
     record.passages.any(passage => passage.from is :scene(_) and passage.to == :relative(relative))
   })
 
-  is_sure = season.dug.has(memory) or heard_by.any(relative => record.can_check(relative))
+  is_sure = season.dug.has(memory)
+    or heard_by.any(relative => record.can_check(relative))
+    or season.memories[memory].testimony.catches.size > 0
   known = record.passages.filter(passage => {
     passage.to != :claimant(:rival)
       and (is_sure or not (passage.when is :year(year) and year >= 1967))
@@ -78,13 +80,20 @@ fn check_recall(edit show: Session, memory: Int, hint: Hint) {
     expected.add("It could move {names_of(hint.audience)}. ")
   }
 
+  if show.season.memories[memory].testimony.lie is some(lie) {
+    var hearers = lie.gathering.relatives.map(relative => "{relative.title}")
+    if lie.gathering.bystander is some(outsider) { hearers.push(outsider.title) }
+    expected.add("Your lie: \"{show.season.memories[memory].false_words}\" - {listed(hearers)} ")
+    expected.add("heard you tell it {lie.gathering.room.place} in episode {lie.episode}. ")
+  }
+
   expect ask(edit show, "recall {memory + 1}").ends_with(expected)
 }
 
 fn check_relative(edit show: Session, relative: Relative, hints: [Hint]) {
-  listed = ask(edit show, "memories {relative.name}")
+  offered = ask(edit show, "memories {relative.name}")
   for i, hint in hints {
-    expect listed.contains(" {hint.row(show.season, i)} ")
+    expect offered.contains(" {hint.row(show.season, i)} ")
       == (hint.audience.has(relative) and hint.points > 0)
   }
 
@@ -106,6 +115,7 @@ fn check_relative(edit show: Session, relative: Relative, hints: [Hint]) {
   }
 
   need = if standing.has_heard_secret { "has heard a secret" } else { "needs a secret" }
+  mark = if standing.has_caught_rival { ", has caught him" } else { "" }
   prospects: Text = if groups.is_empty() {
     "nothing left that you know of"
   } else {
@@ -113,7 +123,7 @@ fn check_relative(edit show: Session, relative: Relative, hints: [Hint]) {
   }
 
   (_, after) = ask(edit show, "look")
-    .cut_text(" {relative.title} trust {standing.trust} of 7, {need} {prospects} ")
+    .cut_text(" {relative.title} trust {standing.trust} of 7, {need}{mark} {prospects} ")
   expect (after is none) == is_convinced
 
   // A room or a name comes next, and not more memories.

@@ -59,7 +59,7 @@ test "a memory is offered for a relative just when telling it could move them" (
     lists = Relative.all.map(each => shown((edit out) => screens.memories(edit out, view, each)))
     for i, memory in season.memories {
       history = shown((edit out) => screens.history(edit out, view, i))
-      audience = history.cut_text("It could move").1 else ""
+      audience = history.cut_text("Your lie:").0.cut_text("It could move").1 else ""
       is_sure = not history.contains("?)")
       for relative in Relative.all {
         is_offered = lists[Int(relative)].contains(memory.words)

@@ -52,8 +52,8 @@ fn choose_move(season: Game, style: Style) -> Move {
   best
 }
 
-// Returns a line from a player who is good at times, but also blurts things out and repeats what
-// has been said. That takes a season through every kind of verdict, for both claimants.
+// Returns a line from a player who is good at times, but also blurts things out, lies, and repeats
+// what has been said. That takes a season through every kind of verdict, for both claimants.
 pub fn erratic_line(season: Game, edit rng: Rng) -> Text {
   listener = Relative.all[rng.below(5)].name
   anything = rng.below(season.memories.size)
@@ -62,10 +62,11 @@ pub fn erratic_line(season: Game, edit rng: Rng) -> Text {
     if not memory.testimony.hearings.is_empty() { said.push(i) }
   }
 
-  match rng.below(10) {
+  match rng.below(12) {
     0 => "dig {anything + 1}"
     1 | 2 => "tell {listener} {anything + 1}"
     3 | 4 => "tell {listener} {(rng.choice(said) else anything) + 1}"
+    5 | 6 => "plant {listener} {anything + 1}"
     else => match choose_move(season, :careful) {
       :tell(relative, memory) => "tell {relative.name} {memory + 1}"
       :plant(relative, memory) => "plant {relative.name} {memory + 1}"

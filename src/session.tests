@@ -30,6 +30,9 @@ test "mistakes and lookups leave the season as it was" {
     "tell a",
     "tell z 1",
     "tell a 25",
+    "plant a",
+    "plant a 25",
+    "plant a 19",
     "wait 2",
   )
   expect show.answer(line) != ""
@@ -40,6 +43,7 @@ test "mistakes and lookups leave the season as it was" {
 type Typed =
   | anything(Text)
   | tell(Relative, u8)
+  | plant(Relative, u8)
   | verb(Verb)
   | numbered(Verb, u8)
   | named(Verb, Relative)
@@ -52,6 +56,7 @@ test "whatever is typed, the answer is plain lines that fit" (seed: u32, lines: 
     line: Text = match typed {
       :anything(text) => text
       :tell(listener, number) => "tell {listener.name} {number % 26}"
+      :plant(listener, number) => "plant {listener.name} {number % 26}"
       :verb(verb) => verb.name
       :numbered(verb, number) => "{verb.name} {number % 26}"
       :named(verb, relative) => "{verb.name} {relative.name}"

@@ -2,6 +2,7 @@
 // worked out here, without the game's verdicts or its wording.
 import random
 import ./cast { Claimant, Holder, Relative, Scene }
+import ./game { Game }
 import ./page { Page }
 import ./parts { part_of }
 import ./seasons { erratic_line }
@@ -92,8 +93,58 @@ fn Exchange.reply(self, before: [Passage], episode: Int) -> (Text, Text) {
   }
 }
 
+// Returns the relative's reply to a lie and its reason, given the true memory's record.
+fn Exchange.reply_to_lie(self, record: [Passage]) -> (Text, Text) {
+  part = part_of(@relative)
+  source = record.first_where(
+    passage => passage.to == :relative(@relative) and passage.when is :year(_)
+  ) else return (part.cannot_check, "can't check it")
+  :year(year) = source.when else panic("it's from the past")
+  how: Text = match source.from {
+    :event => "I was there"
+    :papers(_) | :press(_) => "I read it in {@name(source.from)}"
+    else => "{@name(source.from)} told me"
+  }
+
+  if @claimant == :you {
+    ("{part.caught_you} {how} in {year}.", "caught you")
+  } else {
+    ("{part.caught_him} {how} in {year}.", "caught him")
+  }
+}
+
+// Returns the reply of a relative who has caught the rival to anything that he says, or else the
+// usual one.
+fn Exchange.unless_wary(self, before: Game, usual: (Text, Text)) -> (Text, Text) {
+  if @claimant == :you or not before.standing(@relative).has_caught_rival { return usual }
+  (part_of(@relative).has_caught_him, "has caught him")
+}
+
+// Checks the replies to a lie, if the claimant told one in the scene that is narrated as this text.
+fn check_replies_to_lie(before: Game, claimant: Claimant, text: Str) {
+  var count = 0
+  for i, memory in before.memories {
+    if not text.contains(memory.false_words) { continue }
+    expect not text.contains(memory.words)
+    room = before.gatherings.first_where(
+      each => text.cut_text(memory.false_words).0.contains(each.room.place)
+    ) else panic("a scene has a room")
+    for relative in room.relatives {
+      exchange = Exchange { relative, claimant }
+      (words, reason) =
+        exchange.unless_wary(before, exchange.reply_to_lie(memory.testimony.trail.passages))
+      expect text.contains("{relative.title.upper_ascii()} {words} [lie {i + 1}, {reason}: ")
+      count += 1
+    }
+  }
+
+  expect text.count("[lie ") == count
+}
+
 // Checks the replies to one claimant in the episode that has just been narrated as this text.
-fn check_replies(show: Session, claimant: Claimant, text: Str) {
+fn check_replies(before: Game, show: Session, claimant: Claimant, text: Str) {
+  check_replies_to_lie(before, claimant, text)
+
   episode = show.season.episode - 1
   var count = 0
   for i, memory in show.season.memories {
@@ -106,7 +157,8 @@ fn check_replies(show: Session, claimant: Claimant, text: Str) {
     for passage in passages {
       :relative(relative) = passage.to else continue
       if passage.from != passages[said_at].to { continue }
-      (words, reason) = Exchange { relative, claimant }.reply(passages[..said_at], episode)
+      exchange = Exchange { relative, claimant }
+      (words, reason) = exchange.unless_wary(before, exchange.reply(passages[..said_at], episode))
       expect text.contains("{relative.title.upper_ascii()} {words} [memory {i + 1}, {reason}: ")
       count += 1
     }
@@ -121,14 +173,14 @@ fn play_and_check(seed: u32) -> (Text, Text) {
   var show = Session.new(seed, edit opening)
   while not show.is_over() {
     var out = Page.new()
-    episode = show.season.episode
+    before = show.season
     show.respond(erratic_line(show.season, edit rng), edit out)
-    if show.season.episode == episode { continue }
+    if show.season.episode == before.episode { continue }
 
     text = out.lines.join(" ").words().list().join(" ")
     (first, some(second)) = text.cut_text("MEANWHILE") else panic("the rival has a turn")
-    check_replies(show, :you, first)
-    check_replies(show, :rival, second)
+    check_replies(before, show, :you, first)
+    check_replies(before, show, :rival, second.cut_text("===").0)
     yours.add(first)
     rivals.add(second.cut_text("===").0)
   }
@@ -141,8 +193,9 @@ test "every reply says what the record held at the time, to the right man" (seed
 }
 
 test "those replies include every kind of objection, to both claimants" {
+  set_time_limit(120s)
   var yours = "", rivals = ""
-  for seed in 0..60 {
+  for seed in 0..200 {
     (first, second) = play_and_check(u32(seed))
     yours.add(first)
     rivals.add(second)
@@ -168,4 +221,10 @@ test "those replies include every kind of objection, to both claimants" {
   }
 
   expect yours.contains("I could name") and yours.contains("no way out")
+  expect yours.contains("told me in") and rivals.contains("told me in")
+  for relative in Relative.all {
+    part = part_of(relative)
+    expect yours.contains(part.caught_you)
+    expect rivals.contains(part.caught_him) and rivals.contains(part.has_caught_him)
+  }
 }

@@ -59,3 +59,7 @@ test "the rival can spend a leaked secret before the player does" {
 }
 
 pub fn with_trail(detail: Testimony, trail: Trail) -> Testimony { Testimony { ..detail, trail } }
+
+pub fn with_lie_informer(detail: Testimony, lie_informer: Holder?) -> Testimony {
+  Testimony { ..detail, lie_informer }
+}

@@ -22,8 +22,9 @@ pub fn other_world(season: Game, rewrite: Rewrite, edit rng: Rng) -> Game {
       continue
     }
 
-    is_uncovered =
-      rewrite.dug.has(i) or detail.hearings.any(hearing => detail.trail.can_check(hearing.listener))
+    is_uncovered = rewrite.dug.has(i)
+      or detail.catches.size > 0
+      or detail.hearings.any(hearing => detail.trail.can_check(hearing.listener))
     var record = other_trail(detail, memory.event.year, is_uncovered, edit rng)
     if rewrite.rival_may_learn and rng.below(2) == 0 and rng.choice(record.ways()) is some(source) {
       record.pass(
@@ -34,6 +35,17 @@ pub fn other_world(season: Game, rewrite: Rewrite, edit rng: Rng) -> Game {
     }
 
     memory.testimony = testimony.with_trail(detail, record)
+
+    // A lie that nobody caught may or may not have reached him.
+    if detail.lie is some(lie) and detail.catches.is_empty() {
+      informer: Holder? = if detail.lie_informer is none {
+        :relative(lie.gathering.relatives[0])
+      } else {
+        none
+      }
+
+      memory.testimony = testimony.with_lie_informer(memory.testimony, informer)
+    }
   }
 
   game.with_memories(season, memories)
@@ -59,6 +71,10 @@ fn other_trail(detail: Testimony, event_year: Int, is_uncovered: Bool, edit rng:
       }
 
       // Whoever has heard it since has said that they can't check it.
+      if detail.lie is some(lie) and recipient is :relative(_) and lie.gathering.has(recipient) {
+        continue
+      }
+
       if not kept.any(
         passage => passage.from is :scene(_)
           and passage.to == recipient

@@ -1,0 +1,9 @@
+test "each relative has their own lines about lies" {
+  var lines = Set<Text>()
+  for relative in Relative.all {
+    part = part_of(relative)
+    lines.extend([part.caught_you, part.caught_him, part.has_caught_him])
+  }
+
+  expect lines.size == 15
+}
