@@ -1,11 +1,11 @@
 // The season: who is where in each episode, what gets said, and whom the family believes.
 import random { Rng }
 import ./cast { Claimant, Gathering, Outsider, Relative, Room, Scene }
-import ./recollection { Recollection, is_uncovered }
+import ./recollection { Recollection, is_uncovered, visible_part }
 import ./past { Memory }
 import ./rival
 import ./testimony { Catch, Hearing, Lie, Verdict }
-import ./trail { Passage, was_secret_until }
+import ./trail { Passage, is_source, was_secret_until }
 
 pub const last_episode = 12
 pub const trust_needed = 7
@@ -61,6 +61,14 @@ pub type Game {
   pub readonly dug: List<Int> = [],
   rng: Rng,
 }
+  // The player never tells more than two lies.
+  claim lies_told(@memories) <= 2
+  // A relative who has caught the rival never forgets it.
+  claim every method {
+    every relative: Relative {
+      if is_wary(old @memories, relative) { is_wary(@memories, relative) }
+    }
+  }
   // A convinced relative stays convinced.
   claim every method {
     every relative: Relative {
@@ -81,6 +89,7 @@ pub spec fn Game.is_staged(self) -> Bool {
 
 pub fn Game.new(seed: u32) -> Game {
   claim result.is_staged() and result.episode == 1 and result.dug.is_empty()
+  claim lies_told(result.memories) == 0
 
   // Every relative starts with a secret of their own, which they haven't heard yet.
   claim any positions: List<Int> { past.shares_out_secrets(result.memories, positions) }
@@ -106,18 +115,53 @@ fn trust_on_offer(memories: [Memory], relative: Relative) -> Int {
   memories.sum(memory => memory.testimony.verdict(relative).points())
 }
 
-// What a hearing does to this relative's trust in the player.
-pub spec fn swing(hearing: Hearing, relative: Relative) -> Int {
-  if hearing.listener != relative { return 0 }
-  if hearing.scene.speaker == :you { hearing.verdict.points() } else { -hearing.verdict.points() }
+// What these hearings have earned one claimant from this relative.
+pub spec fn earned_in(hearings: [Hearing], speaker: Claimant, relative: Relative) -> Int {
+  hearings.sum(hearing => {
+    if hearing.listener == relative and hearing.scene.speaker == speaker {
+      hearing.verdict.points()
+    } else {
+      0
+    }
+  })
 }
 
-pub spec fn trust_from(hearings: [Hearing], relative: Relative) -> Int {
-  hearings.sum(hearing => swing(hearing, relative))
+pub spec fn earned(memories: [Memory], speaker: Claimant, relative: Relative) -> Int {
+  memories.sum(memory => earned_in(memory.testimony.hearings, speaker, relative))
+}
+
+pub spec fn caught_in(catches: [Catch], liar: Claimant, relative: Relative) -> Int {
+  catches.count(caught => caught.catcher == relative and caught.liar == liar)
+}
+
+pub spec fn times_caught(memories: [Memory], liar: Claimant, relative: Relative) -> Int {
+  memories.sum(memory => caught_in(memory.testimony.catches, liar, relative))
+}
+
+pub spec fn is_wary(memories: [Memory], relative: Relative) -> Bool {
+  times_caught(memories, :rival, relative) > 0
+}
+
+// The trust that the player would have if he had no rival.
+pub spec fn own_trust(memories: [Memory], relative: Relative) -> Int {
+  earned(memories, :you, relative) - 3 * times_caught(memories, :you, relative)
 }
 
 pub spec fn trust_in(memories: [Memory], relative: Relative) -> Int {
-  memories.sum(memory => trust_from(memory.testimony.hearings, relative))
+  own_trust(memories, relative)
+    - if is_wary(memories, relative) { 0 } else { earned(memories, :rival, relative) }
+}
+
+pub spec fn lies_told(memories: [Memory]) -> Int {
+  memories.count(memory => memory.testimony.lie is not none)
+}
+
+// Every memory has the same trail and the same hearings, which are all that a verdict goes by.
+pub spec fn are_worth_the_same(before: [Memory], after: [Memory]) -> Bool {
+  after.size == before.size and every i in 0..before.size {
+    after[i].testimony.trail == before[i].testimony.trail
+      and after[i].testimony.hearings == before[i].testimony.hearings
+  }
 }
 
 pub spec fn made_certain(hearings: [Hearing], relative: Relative) -> Bool {
@@ -139,6 +183,10 @@ pub spec fn doubters(memories: [Memory]) -> [Relative] {
 pub fn Game.standing(self, relative: Relative) -> Standing {
   claim result.trust == trust_in(@memories, relative)
   claim result.has_heard_secret == had_secret(@memories, relative)
+  claim result.has_caught_rival == is_wary(@memories, relative)
+
+  // Once they have caught the rival, nothing that he has said or says comes off their trust.
+  claim if result.has_caught_rival { result.trust == own_trust(@memories, relative) }
 
   var standing = Standing {}, taken = 0
   for memory in @memories {
@@ -227,9 +275,23 @@ pub fn Game.lies_left(self) -> Int {
   lie_allowance - @memories.count(memory => memory.testimony.lie is not none)
 }
 
+// The player has no lies left, has told this one, or knows that someone in the room can check it.
+pub spec fn forbids_lie(season: Game, memory: Int, gathering: Gathering) -> Bool {
+  require 0 <= memory < season.memories.size
+
+  detail = season.memories[memory].testimony
+  known = visible_part(detail.trail.passages, is_uncovered(detail, season.dug.has(memory)))
+  lies_told(season.memories) == 2 or detail.lie is not none or any relative in gathering.relatives {
+    any passage in known {
+      passage.to == :relative(relative) and passage.when is :year(_)
+    }
+  }
+}
+
 // Returns why the player can't lie about a memory to this room. It goes only by what he knows.
 pub fn Game.lie_refusal(self, memory: Int, gathering: Gathering) -> LieRefusal? {
   require 0 <= memory < @memories.size
+  claim (result is not none) == forbids_lie(self, memory, gathering)
 
   if @lies_left() <= 0 { return :none_left }
   known = @recall(memory)
@@ -238,18 +300,41 @@ pub fn Game.lie_refusal(self, memory: Int, gathering: Gathering) -> LieRefusal? 
   if checkers.is_empty() { none } else { :would_be_caught(checkers) }
 }
 
+pub spec fn is_forbidden_lie(season: Game, move: Move) -> Bool {
+  move is :plant(listener, memory)
+    and 0 <= memory < season.memories.size
+    and season.gatherings.first_where(each => each.relatives.has(listener)) is some(gathering)
+    and forbids_lie(season, memory, gathering)
+}
+
 // Plays one episode: the player's move, and then the rival's.
 pub fn Game.play(edit self, move: Move) -> Episode {
   require @ending() is none
   require if move is :tell(_, memory) | :plant(_, memory) { 0 <= memory < @memories.size }
+  proved require if move is :plant(_, _) {
+    every relative: Relative {
+      if is_on_stage(@gatherings, relative) { not believes(@memories, relative) }
+    }
+  }
 
   // A move that's refused costs nothing.
   claim if fails { identical(self, old self) }
 
-  // Only asking for someone who has left the stage is refused. Any other move takes one episode.
-  claim fails == (move is :tell(listener, _) and not is_on_stage(old @gatherings, listener))
+  // Only asking for someone who has left the stage, or a forbidden lie, is refused. Any other move
+  // takes one episode.
+  claim fails
+    == (move is :tell(listener, _) | :plant(listener, _)
+        and not is_on_stage(old @gatherings, listener)
+      or is_forbidden_lie(old self, move))
   claim if succeeds {
     @episode == old @episode + 1 and @dug == old @dug and @is_staged()
+  }
+
+  // The rival only repeats a lie that the player has just told, and that someone carried to him.
+  claim if succeeds and result.rivals is some(talk) and talk.is_lie {
+    move is :plant(_, memory)
+      and talk.memory == memory
+      and @memories[memory].testimony.lie_informer is not none
   }
 
   yours: Conversation? = match move {
@@ -271,12 +356,31 @@ fn Game.gathering_of(self, listener: Relative) -> Gathering {
 
 fn Game.plant(edit self, memory: Int, gathering: Gathering) -> Conversation {
   proved require 0 <= memory < @memories.size
+  proved require every listener in gathering.relatives { not believes(@memories, listener) }
+  claim fails == forbids_lie(old self, memory, gathering)
+  claim if fails { identical(self, old self) }
+  claim are_worth_the_same(old @memories, @memories)
+
+  // Just those who can check the memory catch him, and each names a true source.
+  claim if succeeds {
+    every reaction in result.reactions {
+      if reaction.response is :caught_you(source) {
+        is_source(@memories[memory].testimony.trail.passages, source, reaction.listener)
+      } else {
+        not @memories[memory].testimony.trail.can_check(reaction.listener)
+      }
+    }
+  }
 
   if @lie_refusal(memory, gathering) is some(refusal) { fail refusal }
   edit detail = @memories[memory].testimony
   catches = detail.plant(Lie { episode: @episode, gathering })
   if catches.is_empty() and rival.choose_informer(edit @rng, gathering) is some(informer) {
     detail.leak_lie(informer)
+  }
+
+  prove every relative: Relative { keeps_faith(old @memories, @memories, relative) } by {
+    more_catches_keep_trust(old @memories, @memories, memory, catches, :you, relative)
   }
 
   reactions = gathering.relatives.map(listener => Reaction {
@@ -297,6 +401,20 @@ fn source_named_by(listener: Relative, catches: [Catch]) -> Passage? {
 }
 
 fn Game.play_rival(edit self, your_move: Move) -> Conversation? {
+  proved require if your_move is :plant(_, memory) { 0 <= memory < @memories.size }
+  claim if result is some(talk) and talk.is_lie {
+    your_move is :plant(_, memory)
+      and talk.memory == memory
+      and @memories[memory].testimony.lie_informer is not none
+  }
+
+  // His turn leaves the trust of those who have caught him just where it was.
+  claim every relative: Relative {
+    if is_wary(old @memories, relative) {
+      trust_in(@memories, relative) == trust_in(old @memories, relative)
+    }
+  }
+
   // Anyone whom the player has just convinced walks out on him.
   var audiences = List<Gathering>()
   for gathering in @gatherings {
@@ -321,10 +439,27 @@ fn Game.play_rival(edit self, your_move: Move) -> Conversation? {
 fn Game.repeat_lie(edit self, memory: Int, gathering: Gathering) -> Conversation {
   proved require 0 <= memory < @memories.size
   proved require @memories[memory].testimony.lie_informer is not none
+  claim are_worth_the_same(old @memories, @memories)
+  claim every relative: Relative {
+    own_trust(@memories, relative) == own_trust(old @memories, relative)
+  }
+
+  // Whoever catches him names a true source.
+  claim every reaction in result.reactions {
+    if reaction.response is :caught_him(source, _) {
+      is_source(@memories[memory].testimony.trail.passages, source, reaction.listener)
+    }
+  }
 
   before = gathering.relatives.map(listener => @standing(listener))
   listening = gathering.relatives.filter(listener => not @standing(listener).has_caught_rival)
   catches = @memories[memory].testimony.repeat_lie(listening)
+  prove every relative: Relative {
+    keeps_faith(old @memories, @memories, relative)
+      and own_trust(@memories, relative) == own_trust(old @memories, relative)
+  } by {
+    more_catches_keep_trust(old @memories, @memories, memory, catches, :rival, relative)
+  }
 
   var reactions = List<Reaction>()
   for i, listener in gathering.relatives {
@@ -350,6 +485,12 @@ fn Game.converse(edit self, speaker: Claimant, memory: Int, gathering: Gathering
     every listener in gathering.relatives { not believes(@memories, listener) }
   }
 
+  claim if speaker == :rival {
+    every relative: Relative {
+      own_trust(@memories, relative) == own_trust(old @memories, relative)
+    }
+  }
+
   scene = Scene { episode: @episode, speaker, room: gathering.room }
   edit detail = @memories[memory].testimony
   hearings = detail.say(scene, gathering.relatives, gathering.bystander)
@@ -359,9 +500,10 @@ fn Game.converse(edit self, speaker: Claimant, memory: Int, gathering: Gathering
   }
 
   prove every relative: Relative {
-    if believes(old @memories, relative) { believes(@memories, relative) }
+    keeps_faith(old @memories, @memories, relative)
+      and (speaker == :you or own_trust(@memories, relative) == own_trust(old @memories, relative))
   } by {
-    more_hearings_keep_belief(old @memories, @memories, memory, hearings, relative)
+    more_hearings_keep_trust(old @memories, @memories, memory, hearings, speaker, relative)
   }
 
   reactions = hearings.map(hearing => {
@@ -401,22 +543,82 @@ fn Game.gather(edit self) {
   @gatherings.sort_by(gathering => Int(gathering.relatives[0]))
 }
 
-// Hearings that are added to one memory can only shake a relative if the rival is speaking to them.
-proof fn more_hearings_keep_belief(
+// The relative stays convinced, and stays wary of the rival, if they were.
+spec fn keeps_faith(before: [Memory], after: [Memory], relative: Relative) -> Bool {
+  (not believes(before, relative) or believes(after, relative))
+    and (not is_wary(before, relative) or is_wary(after, relative))
+}
+
+// What's added to one memory's record is added to the totals.
+proof fn totals_grow(
+  before: [Memory],
+  after: [Memory],
+  at: Int,
+  hearings: [Hearing],
+  catches: [Catch],
+  relative: Relative,
+) {
+  require 0 <= at < before.size and after == before.with_item_at(at, after[at])
+  require after[at].testimony.hearings == before[at].testimony.hearings + hearings
+  require after[at].testimony.catches == before[at].testimony.catches + catches
+  claim every who: Claimant {
+    earned(after, who, relative)
+      == earned(before, who, relative) + earned_in(hearings, who, relative)
+  }
+
+  claim every who: Claimant {
+    times_caught(after, who, relative)
+      == times_caught(before, who, relative) + caught_in(catches, who, relative)
+  }
+
+  claim if had_secret(before, relative) { had_secret(after, relative) }
+}
+
+// Hearings that are added to one memory can only shake a relative if the rival is speaking to them,
+// and they haven't caught him.
+proof fn more_hearings_keep_trust(
   before: [Memory],
   after: [Memory],
   at: Int,
   added: [Hearing],
+  speaker: Claimant,
   relative: Relative,
 ) {
   require 0 <= at < before.size and after == before.with_item_at(at, after[at])
   require after[at].testimony.hearings == before[at].testimony.hearings + added
-  require every hearing in added {
-    hearing.listener != relative or hearing.scene.speaker == :you
+  require after[at].testimony.catches == before[at].testimony.catches
+  require every hearing in added { hearing.scene.speaker == speaker }
+  claim is_wary(after, relative) == is_wary(before, relative)
+  claim if speaker == :rival { own_trust(after, relative) == own_trust(before, relative) }
+  claim if believes(before, relative)
+      and (speaker == :you or every hearing in added { hearing.listener != relative }) {
+    believes(after, relative)
   }
 
-  require believes(before, relative)
-  claim believes(after, relative)
+  totals_grow(before, after, at, added, [], relative)
+  prove earned_in(added, :you, relative) >= 0
+}
 
-  prove trust_from(added, relative) >= 0
+// Catches that are added to one memory can only shake a relative who catches the player.
+proof fn more_catches_keep_trust(
+  before: [Memory],
+  after: [Memory],
+  at: Int,
+  added: [Catch],
+  liar: Claimant,
+  relative: Relative,
+) {
+  require 0 <= at < before.size and after == before.with_item_at(at, after[at])
+  require after[at].testimony.hearings == before[at].testimony.hearings
+  require after[at].testimony.catches == before[at].testimony.catches + added
+  require every caught in added { caught.liar == liar }
+  claim if is_wary(before, relative) { is_wary(after, relative) }
+  claim if liar == :rival { own_trust(after, relative) == own_trust(before, relative) }
+  claim if believes(before, relative)
+      and (liar == :rival or every caught in added { caught.catcher != relative }) {
+    believes(after, relative)
+  }
+
+  totals_grow(before, after, at, [], added, relative)
+  prove earned(before, :rival, relative) >= 0
 }

@@ -55,6 +55,7 @@ pub spec fn shares_out_secrets(memories: [Memory], positions: [Int]) -> Bool {
 // Returns the family's memories, oldest first.
 pub fn generate(edit rng: Rng) -> List<Memory> {
   claim every memory in result { memory.testimony.hearings.is_empty() }
+  claim every memory in result { memory.testimony.lie is none }
   claim any positions: List<Int> { shares_out_secrets(result, positions) }
 
   var plots = copy storylines

@@ -34,6 +34,7 @@ pub spec fn visible_part(passages: [Passage], uncovered: Bool) -> [Passage] {
 pub fn Recollection.new(detail: Testimony, was_dug: Bool, unconvinced: [Relative]) -> Recollection {
   claim every relative in result.audience { unconvinced.has(relative) }
   claim every passage in result.passages { passage.to != :claimant(:rival) }
+  claim result.lie == detail.lie
   claim result.is_complete == is_uncovered(detail, was_dug)
   claim result.passages == visible_part(detail.trail.passages, result.is_complete)
 

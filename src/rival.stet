@@ -109,13 +109,46 @@ pub fn choose_plan(memories: [Memory], gatherings: [Gathering], wary: [Relative]
   best
 }
 
+spec fn catchers(truth: Trail, gathering: Gathering, wary: [Relative]) -> Int {
+  gathering.relatives.count(listener => truth.can_check(listener) and not wary.has(listener))
+}
+
 // Returns where he repeats a lie that has reached him, or none if he doesn't fall for it. He takes
 // it for the truth, so he looks for the most relatives who can check it and will still listen.
 pub fn choose_room_for_lie(truth: Trail, gatherings: [Gathering], wary: [Relative]) -> Gathering? {
+  claim (result is none)
+    == (truth.has_reached(:claimant(:rival))
+      or every gathering in gatherings { catchers(truth, gathering, wary) == 0 })
+
+  // No room has more to catch him, and each that's listed before it has fewer.
+  claim if result is some(chosen) {
+    any at in 0..gatherings.size {
+      gatherings[at] == chosen and every i in 0..at {
+        catchers(truth, gatherings[i], wary) < catchers(truth, chosen, wary)
+      }
+    }
+  }
+
+  claim if result is some(chosen) {
+    every gathering in gatherings {
+      catchers(truth, gathering, wary) <= catchers(truth, chosen, wary)
+    }
+  }
+
   if truth.has_reached(:claimant(:rival)) { return none }
 
   var best: Gathering? = none, best_count = 0
-  for gathering in gatherings {
+  for done, gathering in gatherings {
+    invariant every earlier in gatherings[..done] { catchers(truth, earlier, wary) <= best_count }
+    invariant if best is some(chosen) {
+      best_count == catchers(truth, chosen, wary) and best_count > 0 and any at in 0..done {
+        gatherings[at] == chosen
+          and every i in 0..at { catchers(truth, gatherings[i], wary) < best_count }
+      }
+    } else {
+      best_count == 0
+    }
+
     count =
       gathering.relatives.count(listener => truth.can_check(listener) and not wary.has(listener))
     if count > best_count {

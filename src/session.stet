@@ -12,10 +12,14 @@ import ./wording { names_of }
 pub type Session { pub readonly season: Game, has_quit: Bool = false }
   claim @season.is_staged()
 
-// Waiting and telling something to a relative who isn't convinced yet are all that take an episode.
+// All that takes an episode is waiting, or telling a relative who isn't convinced yet a memory or a
+// lie that's allowed.
 spec fn takes_an_episode(command: Command, season: Game) -> Bool {
   command is :play(:wait)
     or command is :play(:tell(listener, _)) and not believes(season.memories, listener)
+    or command is :play(:plant(listener, memory))
+      and not believes(season.memories, listener)
+      and not game.is_forbidden_lie(season, :plant(listener, memory))
 }
 
 pub fn Session.new(seed: u32, edit out: Page) -> Session {

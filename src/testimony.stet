@@ -1,6 +1,6 @@
 // What happens when a claimant offers a detail aloud, and how each relative judges it.
 import ./cast { Claimant, Gathering, Holder, Outsider, Relative, Scene, is_exposed }
-import ./trail { Passage, Trail, When, was_secret_until }
+import ./trail { Passage, Trail, When, is_source, was_secret_until }
 
 pub type Verdict = cannot_check | heard_before(Scene) | doubtful(ways: List<Holder>) | certain
 
@@ -87,6 +87,18 @@ pub type Testimony {
   claim every hearing in @hearings {
     if hearing.verdict is :certain { was_secret_until(@trail.passages, hearing.scene) }
   }
+  // Only someone who can check it has caught a lie about it, and the source that they named is
+  // true.
+  claim every caught in @catches {
+    @trail.can_check(caught.catcher) and is_source(@trail.passages, caught.source, caught.catcher)
+  }
+  // Nobody has caught a lie that the player hasn't told.
+  claim if @lie is none { @catches.is_empty() }
+  // The rival has only repeated a lie that reached him, and none reached him if the player was
+  // caught.
+  claim every caught in @catches { (caught.liar == :rival) == (@lie_informer is not none) }
+  // Whoever carried it to him was there when the player told it.
+  claim if @lie_informer is some(informer) { @lie is some(lie) and lie.gathering.has(informer) }
 
 pub fn Testimony.new(trail: Trail) -> Testimony { Testimony { trail } }
 
@@ -132,6 +144,7 @@ pub fn Testimony.say(
   claim result
     == listeners.map(listener => Hearing { scene, listener, verdict: (old self).verdict(listener) })
   claim @hearings == old @hearings + result
+  claim @lie == old @lie and @lie_informer == old @lie_informer and @catches == old @catches
 
   claim every listener in listeners { @trail.was_heard(scene, :relative(listener)) }
   claim if bystander is some(outsider) { @trail.was_heard(scene, :outsider(outsider)) }
@@ -163,6 +176,7 @@ pub fn Testimony.leak(edit self, scene: Scene, informer: Holder) {
   proved require @trail.was_heard(scene, informer)
   proved require informer != :event
   claim @hearings == old @hearings
+  claim @lie == old @lie and @lie_informer == old @lie_informer and @catches == old @catches
   claim @trail.passages
     == old @trail.passages
       + [Passage { from: informer, to: :claimant(:rival), when: :episode(scene.episode) }]
@@ -176,6 +190,8 @@ pub fn Testimony.leak(edit self, scene: Scene, informer: Holder) {
 // The player tells the false version. Returns who caught him.
 pub fn Testimony.plant(edit self, lie: Lie) -> List<Catch> {
   proved require @lie is none
+  claim identical(self, Testimony { ..old self, lie, catches: result })
+  claim are_all_catches(result, @trail, :you, lie.gathering.relatives)
 
   @lie = lie
   caught = catches_among(@trail, :you, lie.gathering.relatives)
@@ -187,6 +203,7 @@ pub fn Testimony.plant(edit self, lie: Lie) -> List<Catch> {
 pub fn Testimony.leak_lie(edit self, informer: Holder) {
   proved require @lie is some(lie) and lie.gathering.has(informer)
   proved require @catches.is_empty()
+  claim identical(self, Testimony { ..old self, lie_informer: informer })
 
   @lie_informer = informer
 }
@@ -194,6 +211,9 @@ pub fn Testimony.leak_lie(edit self, informer: Holder) {
 // The rival says the false version to these relatives. Returns who caught him.
 pub fn Testimony.repeat_lie(edit self, listeners: [Relative]) -> List<Catch> {
   proved require @lie_informer is not none
+  claim identical(self, Testimony { ..old self, catches: @catches })
+  claim @catches == old @catches + result
+  claim are_all_catches(result, @trail, :rival, listeners)
 
   caught = catches_among(@trail, :rival, listeners)
   @catches.extend(caught)
@@ -203,6 +223,14 @@ pub fn Testimony.repeat_lie(edit self, listeners: [Relative]) -> List<Catch> {
 // Returns the passages by which the lie went from the player to the rival. It's empty if it never
 // did.
 pub fn Testimony.lie_route(self) -> List<Passage> {
+  claim result.is_empty() == (@lie_informer is none)
+  claim if result.size > 0 {
+    result[0].from == :claimant(:you) and result[result.size - 1].to == :claimant(:rival)
+  }
+
+  claim every i in 1..result.size { result[i].from == result[i - 1].to }
+  claim if result.last() is some(last) { @lie is some(told) and told.gathering.has(last.from) }
+
   lie = @lie else return []
   informer = @lie_informer else return []
   scene: Holder = :scene(Scene { episode: lie.episode, speaker: :you, room: lie.gathering.room })
@@ -214,11 +242,39 @@ pub fn Testimony.lie_route(self) -> List<Passage> {
   ]
 }
 
+// The liar is caught by just those listeners who can check the detail.
+pub spec fn are_all_catches(
+  catches: [Catch],
+  truth: Trail,
+  liar: Claimant,
+  listeners: [Relative],
+) -> Bool {
+  (every caught in catches {
+    caught.liar == liar
+      and listeners.has(caught.catcher)
+      and truth.can_check(caught.catcher)
+      and is_source(truth.passages, caught.source, caught.catcher)
+  })
+    and every listener in listeners {
+      if truth.can_check(listener) {
+        any caught in catches { caught.catcher == listener }
+      }
+    }
+}
+
 fn catches_among(truth: Trail, liar: Claimant, listeners: [Relative]) -> List<Catch> {
+  claim are_all_catches(result, truth, liar, listeners)
+
   var caught = List<Catch>()
   for catcher in listeners {
     if truth.source_for(catcher) is some(source) { caught.push(Catch { liar, catcher, source }) }
   }
 
   caught
+}
+
+// A verdict doesn't depend on any lie, or on what became of it.
+pub proof fn verdict_ignores_lies(a: Testimony, b: Testimony, listener: Relative) {
+  require a.trail == b.trail and a.hearings == b.hearings
+  claim a.verdict(listener) == b.verdict(listener)
 }

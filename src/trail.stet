@@ -62,8 +62,16 @@ pub fn Trail.can_check(self, relative: Relative) -> Bool {
   @passages.any(passage => passage.to == :relative(relative) and passage.when is :year(_))
 }
 
+// The record shows that the relative learned the detail this way, before the homecoming.
+pub spec fn is_source(passages: [Passage], source: Passage, relative: Relative) -> Bool {
+  passages.has(source) and source.to == :relative(relative) and source.when is :year(_)
+}
+
 // Returns how a relative who can check the detail came to know it.
 pub fn Trail.source_for(self, relative: Relative) -> Passage? {
+  claim (result is not none) == @can_check(relative)
+  claim if result is some(source) { is_source(@passages, source, relative) }
+
   @passages.first_where(passage => passage.to == :relative(relative) and passage.when is :year(_))
 }
 

@@ -1,7 +1,7 @@
 // All that the player knows of a season. The screens and the narration are given this, and never
 // the game, so that they have nothing to give away.
-import ./cast { Gathering, Relative }
-import ./game { Game, Standing, doubters, had_secret, trust_in }
+import ./cast { Claimant, Gathering, Relative }
+import ./game { Game, Standing, doubters, had_secret, is_wary, trust_in }
 import ./past { Event }
 import ./recollection { Recollection, is_uncovered, visible_part }
 import ./testimony { Testimony }
@@ -30,17 +30,19 @@ pub spec fn recalled(season: Game, memory: Int) -> Recollection {
 
 pub fn View.new(season: Game) -> View {
   claim result.episode == season.episode and result.gatherings == season.gatherings
-  claim result.digs_left == season.digs_left()
+  claim result.digs_left == season.digs_left() and result.lies_left == season.lies_left()
   claim result.standings.size == Relative.all.size
   claim every i, standing in result.standings {
     standing.trust == trust_in(season.memories, Relative.all[i])
       and standing.has_heard_secret == had_secret(season.memories, Relative.all[i])
+      and standing.has_caught_rival == is_wary(season.memories, Relative.all[i])
   }
 
   claim result.memories.size == season.memories.size
   claim every i, memory in result.memories {
     memory.event == season.memories[i].event
       and memory.words == season.memories[i].words
+      and memory.false_words == season.memories[i].false_words
       and memory.recollection == recalled(season, i)
   }
 
@@ -66,9 +68,12 @@ pub fn View.new(season: Game) -> View {
 
 pub fn View.standing(self, relative: Relative) -> Standing { @standings[Int(relative)] }
 
-// The same things have been said of both, and their trails differ only in what's hidden.
+// The same things have been said of both, and their trails differ only in what's hidden. A lie may
+// have reached the rival in just one of them.
 pub spec fn seem_alike(a: Testimony, b: Testimony, was_dug: Bool) -> Bool {
   a.hearings == b.hearings
+    and a.lie == b.lie
+    and a.catches == b.catches
     and visible_part(a.trail.passages, is_uncovered(a, was_dug))
       == visible_part(b.trail.passages, is_uncovered(a, was_dug))
 }
@@ -83,6 +88,7 @@ pub spec fn differ_only_in_hidden(a: Game, b: Game) -> Bool {
     and every i in 0..a.memories.size {
       a.memories[i].event == b.memories[i].event
         and a.memories[i].words == b.memories[i].words
+        and a.memories[i].false_words == b.memories[i].false_words
         and seem_alike(a.memories[i].testimony, b.memories[i].testimony, a.dug.has(i))
     }
 }
@@ -103,8 +109,22 @@ pub proof fn view_hides(a: Game, b: Game) {
 
   // Standings only depend on what has been said aloud, and each memory is recalled alike.
   prove every relative: Relative {
+    every who: Claimant {
+      game.earned(a.memories, who, relative) == game.earned(b.memories, who, relative)
+    }
+  }
+
+  prove every relative: Relative {
+    every who: Claimant {
+      game.times_caught(a.memories, who, relative) == game.times_caught(b.memories, who, relative)
+    }
+  }
+
+  prove every relative: Relative {
     trust_in(a.memories, relative) == trust_in(b.memories, relative)
   }
+
+  prove game.lies_told(a.memories) == game.lies_told(b.memories)
 
   prove every relative: Relative {
     had_secret(a.memories, relative) == had_secret(b.memories, relative)
@@ -119,6 +139,15 @@ pub proof fn view_hides(a: Game, b: Game) {
       doubters(a.memories),
     )
   }
+}
+
+// What's hidden doesn't decide whether a lie is refused, or why.
+pub proof fn lie_refusal_hides(a: Game, b: Game, memory: Int, gathering: Gathering) {
+  require 0 <= memory < a.memories.size and differ_only_in_hidden(a, b)
+  claim a.lie_refusal(memory, gathering) == b.lie_refusal(memory, gathering)
+
+  view_hides(a, b)
+  prove a.lies_left() == b.lies_left()
 }
 
 // Nothing calls this. It proves that what's hidden doesn't decide whether a dig is refused, or why,
