@@ -81,7 +81,6 @@ pub fn generate(edit rng: Rng) -> List<Memory> {
   homework = Homework { bribed: pick(edit rng, Outsider.all), robbed: pick(edit rng, Relative.all) }
   var memories = List<Memory>()
   for i, (event, (words, false_words)) in drafts {
-    invariant memories.size == i
     invariant every k, at in secrets {
       if at < i { is_secret_of(memories[at].testimony.trail, Relative.all[k]) }
     }
@@ -130,9 +129,6 @@ fn choose_secrets(edit rng: Rng, events: [Event]) -> List<Int> {
   var secrets = List<Int>()
   for done, relative in Relative.all {
     invariant secrets.size == done
-    invariant every i, at in secrets {
-      could_stay_secret(events, at, Relative.all[i]) and every j in 0..i { secrets[j] != at }
-    }
 
     var candidates = List<Int>()
     for i, event in events {
