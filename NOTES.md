@@ -1,7 +1,10 @@
 # Notes
 
 ## Open questions
-None.
+- Should trapping the rival be able to win the season on the spot? The ticket says that it can, but
+  by its other rules it never does. He only repeats a lie that nobody caught, so the relative who
+  was told it can't check it, can't catch him, and is still unconvinced when the episode ends. A
+  trap can convince anyone else, and the game looks for a win after his move, as ever.
 
 ## Rules that must always hold
 1. A memory only persuades a relative who knew it before either claimant came home.

@@ -67,26 +67,44 @@ For every memory, whatever is played (src/trail.stet and src/testimony.stet):
 - A verdict is certain only if there is no way out, and is never certain when the rival speaks.
   More ways out are never worth more points.
 
+For every lie (src/testimony.stet, src/game.stet and src/rival.stet):
+- Only a relative who can check the memory catches it, and the source that they give is on record.
+  The words in which they give it are only tested. Everyone who hears the player's lie and can
+  check the memory does catch him.
+- The rival only repeats a lie in the episode in which the player told it, only if nobody caught
+  the player, and only if someone who was in that room is on record as carrying it to him.
+- Telling it, or repeating it, changes no memory's trail or hearings, and those alone decide what a
+  memory is worth.
+- It's refused just when the relative is convinced, two lies have been told, that memory has been
+  lied about, or the history that the player knows shows that someone in the room can check it.
+- Of the rooms that he is offered, he picks the first with the most relatives to catch him. He picks
+  none just when he has the true memory or there are none. That he is offered every room, told who
+  has caught him already, and then says it in the room that he picked, is only tested.
+
 For every season (src/game.stet, src/past.stet, src/rival.stet and src/session.stet):
 - Each relative starts with a different memory that they can check and that has no way out.
-- A relative's trust is what the player has earned from them, less what the rival has.
+- A relative's trust is what the player has earned from them, less 3 for each time that they caught
+  him lying, and less what the rival has earned. Once they have caught the rival, which they never
+  forget, nothing that he has said or says comes off it.
 - They are convinced just when their trust is 7 or more and the player has told them something that
   they could check, and that had no way out until he said it.
 - A convinced relative stays convinced. Each episode begins with all the others in the house, and
   nobody who is convinced.
 - The season is won just when all five are convinced, and is otherwise over just after episode 12.
 - Waiting, or telling a memory to a relative who isn't convinced, is always accepted and takes one
-  episode. A mistake, a lookup or a refused move leaves the season as it was, and a dig takes no
-  episode. Which command a line stands for is only tested.
-- Of the rooms that he is offered, the rival picks the room and memory that earn him most, and
-  picks none just when nothing would earn anything. That he is offered every room, and then says
-  what he picked, is only tested.
+  episode, and a lie that's accepted takes one too. A mistake, a lookup or a refused move leaves the
+  season as it was, and a dig takes no episode. Which command a line stands for is only tested.
+- For his usual move, of the rooms that he is offered, the rival picks the room and memory that earn
+  him most from those who haven't caught him, and picks none just when nothing would earn anything.
+  That he is offered every room, told who has caught him, and then says what he picked, is only
+  tested.
 
 For any two seasons that differ only in the years that the player hasn't uncovered, and in what the
 rival has learned (src/view.stet and src/session.stet):
 - `look`, `memories`, `recall`, `family`, `help` and every mistake print the same lines.
 - A dig is refused in both or in neither, for the same reason, and uncovers no other memory.
-- The proof stops at what's printed after a dig or a move, which is only tested. What the rival
+- A lie to any one room is refused in both or in neither, for the same reason.
+- The proof stops at what's printed after a dig, a move or a refusal, which is only tested. What the rival
   says does depend on what he has learned. The ending, which shows his sources, is proved to wait
   until the season is over.
 
@@ -97,7 +115,10 @@ known to be winnable.
 
 ## What's only tested
 - Which holders are ways out, the points for each number of them, and that a move tells the memory
-  that was asked for to everyone in that room. Whole seasons are compared with a plain model.
+  that was asked for to everyone in that room. Whole seasons are compared with a plain model,
+  which also covers lies, and how much trust each catch is said to give back.
+- That a lie reaches the rival with the same luck as a secret, and that a season with no lie plays
+  as it did before there were lies, over 100 seasons.
 - What relatives say, and to which claimant. Over whole seasons, each reply is compared word for
   word with the record.
 - That the screens show all that the player knows, and that it's true, over whole seasons. That a
@@ -109,4 +130,4 @@ known to be winnable.
   chances of a leak is measured to within half a percentage point.
 - How details spread through the past, the endings, the rest of the wording and the exit codes.
 - The difficulty. Over 200 seasons, a careful stand-in wins about two in three, and a careless one
-  hardly any.
+  hardly any. Neither of them lies.
