@@ -1,10 +1,10 @@
 # Notes
 
 ## Open questions
-- Should trapping the rival be able to win the season on the spot? The ticket says that it can, but
-  by its other rules it never does. He only repeats a lie that nobody caught, so the relative who
-  was told it can't check it, can't catch him, and is still unconvinced when the episode ends. A
-  trap can convince anyone else, and the game looks for a win after his move, as ever.
+- What should a rehearsal show of a memory whose missing years are still hidden? The ticket's cases
+  all uncover the memory first. The exact tally would be a free dig, against rule 9, and a guess
+  could be contradicted, against rule 15. So it gives a range, as in `[memory 19, may have got out:
+  0 to +5, so trust would be 0 to 5]`. It could be refused until the memory is uncovered instead.
 
 ## Rules that must always hold
 1. A memory only persuades a relative who knew it before either claimant came home.
@@ -24,6 +24,8 @@
 12. He only repeats a lie that reached him from me by a recorded route, and only someone who can
     check the memory ever catches a lie.
 13. A lie never changes what the true memory is worth to anyone.
+14. Rehearsing changes nothing. The season goes on just as it would have, with the same luck.
+15. A rehearsal never tells me anything that telling the memory straight afterward would contradict.
 
 ## Other rules
 - "Telling it twice" means twice to one relative, whichever claimant said it first. A new listener
@@ -55,9 +57,15 @@
   rival can still catch the player, and what that costs is never given back.
 - The rival repeats a lie in the episode in which it's planted, or never. If two rooms have as many
   relatives to catch him, he takes the one that the house lists first.
+- A trap can convince a relative, but never wins the season on the spot.
 - A relative who has caught the rival gives the same answer to all that he says later, whether it's
   true or false, and whether or not they can check it.
 - `recall` shows a lie and who heard the player tell it, but never whether it reached the rival.
+- A rehearsal is a lookup. Its tally is exact if the memory's history is uncovered, or if the
+  relative has already shown that they can't check it, on hearing it or the lie about it.
+- Any other rehearsed tally runs from 0 to the most that the known history allows. Its reason is
+  "may not know it" unless the relative is known to be able to check it, and otherwise "may have got
+  out" or, say, "at least 2 ways out". If the most would win them over, they "might be convinced".
 - A convinced relative leaves the stage. Asking for them is refused, and so is digging into a memory
   whose history is known.
 - No screen offers a memory for a convinced relative, or one that is known to be worth nothing. A
