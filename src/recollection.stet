@@ -1,7 +1,7 @@
 // What the player knows of a detail's trail, which may leave out the twenty missing years.
-import ./cast { Holder, Relative, is_exposed }
+import ./cast { Holder, Relative }
 import ./past
-import ./testimony { Lie, Testimony }
+import ./testimony { Hearing, Lie, Testimony, Verdict }
 import ./trail { Passage }
 
 pub data Recollection {
@@ -10,6 +10,8 @@ pub data Recollection {
   is_complete: Bool,
   // The unconvinced relatives who are known to be able to check it, and haven't heard it yet.
   audience: List<Relative>,
+  // Each time that either claimant has put it to a relative.
+  hearings: List<Hearing>,
   // The player's lie about it, if he has told one. Whether that reached the rival is never known.
   lie: Lie?,
 }
@@ -34,7 +36,7 @@ pub spec fn visible_part(passages: [Passage], uncovered: Bool) -> [Passage] {
 pub fn Recollection.new(detail: Testimony, was_dug: Bool, unconvinced: [Relative]) -> Recollection {
   claim every relative in result.audience { unconvinced.has(relative) }
   claim every passage in result.passages { passage.to != :claimant(:rival) }
-  claim result.lie == detail.lie
+  claim result.hearings == detail.hearings and result.lie == detail.lie
   claim result.is_complete == is_uncovered(detail, was_dug)
   claim result.passages == visible_part(detail.trail.passages, result.is_complete)
 
@@ -48,7 +50,7 @@ pub fn Recollection.new(detail: Testimony, was_dug: Bool, unconvinced: [Relative
       and not detail.hearings.any(hearing => hearing.listener == relative)
   })
 
-  Recollection { passages, is_complete, audience, lie: detail.lie }
+  Recollection { passages, is_complete, audience, hearings: detail.hearings, lie: detail.lie }
 }
 
 fn shows_a_source(passages: [Passage], relative: Relative) -> Bool {
@@ -63,15 +65,11 @@ fn is_known(passage: Passage, is_complete: Bool) -> Bool {
   }
 }
 
-// What the memory is worth to its audience, unless there are ways out that the player has missed.
-pub fn Recollection.best_points(self) -> Int {
-  var ways = Set<Holder>()
-  for passage in @passages {
-    if is_exposed(passage.to) { ways.add(passage.to) }
-  }
+// Lists the ways out that the player knows of, oldest first.
+fn Recollection.ways(self) -> List<Holder> { trail.ways_in(@passages) }
 
-  testimony.points_for(ways.size)
-}
+// What the memory is worth to its audience, unless there are ways out that the player has missed.
+pub fn Recollection.best_points(self) -> Int { testimony.points_for(@ways().size) }
 
 pub fn Recollection.could_move(self, relative: Relative) -> Bool {
   @audience.has(relative) and @best_points() > 0
@@ -80,4 +78,31 @@ pub fn Recollection.could_move(self, relative: Relative) -> Bool {
 // Says whether the player knows that this relative can check it, even if they have heard it since.
 pub fn Recollection.is_known_to(self, relative: Relative) -> Bool {
   shows_a_source(@passages, relative)
+}
+
+// What the player can expect a relative to make of a memory. Unless it's sure, the verdict is the
+// best that the missing years could leave him.
+pub data Forecast { verdict: Verdict, certainty: Certainty }
+
+pub type Certainty = sure | may_have_more_ways | may_not_know_it
+
+pub fn Recollection.forecast(self, listener: Relative) -> Forecast {
+  earlier = @hearings.first_where(hearing => hearing.listener == listener)
+  ways = @ways()
+  best: Verdict = if ways.is_empty() { :certain } else { :doubtful(ways) }
+  if not @is_known_to(listener) {
+    // If they could check it, hearing it or the lie would have uncovered how.
+    has_heard_lie = @lie is some(lie) and lie.gathering.relatives.has(listener)
+    if @is_complete or earlier is not none or has_heard_lie {
+      return Forecast { verdict: :cannot_check, certainty: :sure }
+    }
+
+    return Forecast { verdict: best, certainty: :may_not_know_it }
+  }
+
+  if earlier is some(hearing) {
+    return Forecast { verdict: :heard_before(hearing.scene), certainty: :sure }
+  }
+
+  Forecast { verdict: best, certainty: if @is_complete { :sure } else { :may_have_more_ways } }
 }

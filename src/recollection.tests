@@ -1,4 +1,4 @@
-import ./cast { Scene }
+import ./cast { Gathering, Scene }
 import ./trail { Trail }
 
 // It was written down before the player left, and published afterward.
@@ -33,4 +33,37 @@ test "only a relative who can check a memory reveals its history" {
   _ = detail.say(Scene { episode: 1, speaker: :rival, room: :cellar }, [:delphine], none)
   known = Recollection.new(detail, was_dug: false, unconvinced: Relative.all)
   expect known.is_complete and known.audience == [:conrad] and known.best_points() == 0
+}
+
+fn forecast_of(detail: Testimony, was_dug: Bool, listener: Relative) -> (Verdict, Certainty) {
+  forecast = Recollection.new(detail, was_dug, unconvinced: Relative.all).forecast(listener)
+  (forecast.verdict, forecast.certainty)
+}
+
+test "once the history is uncovered, a forecast is the verdict itself" {
+  var detail = leaky_detail()
+  if each(false, true) {
+    _ = detail.say(Scene { episode: 1, speaker: :you, room: :crypt }, [:augusta, :conrad], :doctor)
+  }
+
+  listener = each(Relative.all)
+  expect forecast_of(detail, was_dug: true, listener) == (detail.verdict(listener), :sure)
+}
+
+test "until then it's the best to hope for, even of a relative who isn't known to have it" {
+  detail = leaky_detail()
+  best: Verdict = :doubtful([:papers(:delphine)])
+  expect forecast_of(detail, was_dug: false, :delphine) == (best, :may_have_more_ways)
+
+  // Conrad can check it and Augusta can't, but only the missing years say so.
+  expect forecast_of(detail, was_dug: false, each(:augusta, :conrad)) == (best, :may_not_know_it)
+}
+
+test "a relative who made nothing of the memory, or of the lie, is sure not to know it" {
+  var detail = leaky_detail()
+  _ = detail.say(Scene { episode: 1, speaker: :you, room: :crypt }, [:augusta], none)
+  gathering = Gathering { room: :cellar, relatives: [:blanche], bystander: none }
+  _ = detail.plant(Lie { episode: 2, gathering })
+  expect forecast_of(detail, was_dug: false, each(:augusta, :blanche)) == (:cannot_check, :sure)
+  expect forecast_of(detail, was_dug: false, :everett).1 == :may_not_know_it
 }

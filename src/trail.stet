@@ -86,8 +86,12 @@ pub fn Trail.ways(self) -> List<Holder> {
     every j in 0..i { result[i] != result[j] }
   }
 
+  ways_in(@passages)
+}
+
+pub fn ways_in(passages: [Passage]) -> List<Holder> {
   var ways = List<Holder>()
-  for passage in @passages {
+  for passage in passages {
     if is_exposed(passage.to) { ways.push_unique(passage.to) }
   }
 
