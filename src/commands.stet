@@ -4,6 +4,7 @@ import ./game { Move }
 
 pub type Command =
   | play(Move)
+  | rehearse(listener: Relative, memory: Int)
   | dig(Int)
   | recall(Int)
   | memories(Relative?)
@@ -14,12 +15,14 @@ pub type Command =
 
 pub type Mistake = unknown_verb | unknown_relative | unknown_memory | usage(Verb)
 
+// A shortened word means the first verb that it fits.
 pub table Verb | usage: Str {
   tell         | "tell NAME N"
   plant        | "plant NAME N"
   wait         | "wait"
   dig          | "dig N"
   recall       | "recall N"
+  rehearse     | "rehearse NAME N"
   memories     | "memories [NAME]"
   family       | "family"
   look         | "look"
@@ -31,7 +34,10 @@ pub table Verb | usage: Str {
 // player, and from 0 in the result.
 pub fn parse(line: Str, memory_count: Size) -> Command {
   claim if succeeds
-      and result is :play(:tell(_, memory) | :plant(_, memory)) | :dig(memory) | :recall(memory) {
+      and result is :play(:tell(_, memory) | :plant(_, memory))
+        | :rehearse(_, memory)
+        | :dig(memory)
+        | :recall(memory) {
     0 <= memory < memory_count
   }
 
@@ -44,6 +50,8 @@ pub fn parse(line: Str, memory_count: Size) -> Command {
       :play(:tell(parse_relative(name), parse_memory(number, memory_count)))
     (:plant, [name, number]) =>
       :play(:plant(parse_relative(name), parse_memory(number, memory_count)))
+    (:rehearse, [name, number]) =>
+      :rehearse(parse_relative(name), parse_memory(number, memory_count))
     (:wait, []) => :play(:wait)
     (:dig, [number]) => :dig(parse_memory(number, memory_count))
     (:recall, [number]) => :recall(parse_memory(number, memory_count))

@@ -4,6 +4,7 @@ test "words can be shortened, in any case and spacing" {
   expect parse("p b 5", 24) == :play(:plant(:blanche, 4))
   expect parse("m e", 24) == :memories(:everett)
   expect parse("d 2", 24) == :dig(1) and parse("r 2", 24) == :recall(1)
+  expect parse("re 2", 24) == :recall(1) and parse("reh c 2", 24) == :rehearse(:conrad, 1)
   expect parse("", 24) == :look
 }
 

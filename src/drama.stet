@@ -1,8 +1,9 @@
-// Narrates what was said in an episode.
+// Narrates what was said in an episode, or in a rehearsal.
 import ./cast { Claimant, Gathering, Holder }
 import ./game { Conversation, Episode, Reaction }
 import ./page { Page }
 import ./parts { part_of }
+import ./rehearsal { Outlook, Rehearsal }
 import ./testimony { Verdict }
 import ./trail { Passage }
 import ./view { KnownMemory }
@@ -47,10 +48,7 @@ fn conversation(
   speaker: Claimant,
   talk: Conversation,
 ) {
-  out.line()
-  cue = memory.event.title.replace("Your ", "My ")
-  words = if talk.is_lie { memory.false_words } else { memory.words }
-  speech(edit out, if speaker == :you { "YOU" } else { "RIVAL" }, "{cue}. {words}")
+  offer(edit out, memory, speaker, talk.is_lie)
   for reaction in talk.reactions {
     voice = Voice { speaker: reaction.listener, addressee: speaker }
     speech(
@@ -67,6 +65,13 @@ fn conversation(
       if reaction != talk.reactions[talk.reactions.size - 1] { out.line() }
     }
   }
+}
+
+fn offer(edit out: Page, memory: KnownMemory, speaker: Claimant, is_lie: Bool) {
+  out.line()
+  cue = memory.event.title.replace("Your ", "My ")
+  words = if is_lie { memory.false_words } else { memory.words }
+  speech(edit out, if speaker == :you { "YOU" } else { "RIVAL" }, "{cue}. {words}")
 }
 
 fn speech(edit out: Page, name: Str, words: Str) {
@@ -125,5 +130,40 @@ fn grounds(verdict: Verdict) -> Text {
     :cannot_check => "can't check it"
     :heard_before(_) => "heard it before"
     :doubtful(ways) => "{ways.size.with_noun("way", "ways")} out"
+  }
+}
+
+pub fn narrate_rehearsal(edit out: Page, memory: KnownMemory, trial: Rehearsal) {
+  out.paragraph("You rehearse for {company(trial.gathering)}.")
+  offer(edit out, memory, :you, is_lie: false)
+  for outlook in trial.outlooks {
+    name = outlook.listener.title
+    speech(edit out, name.upper_ascii(), "[memory {trial.memory + 1}, {expected_tally(outlook)}]")
+    if outlook.after.is_convinced() {
+      verb = if outlook.forecast.certainty == :sure { "would" } else { "might" }
+      speech(edit out, "", "{name} {verb} be convinced.")
+    }
+  }
+
+  if trial.outlooks.any(outlook => outlook.forecast.certainty != :sure) {
+    out.line()
+    out.line("You don't know what became of it while you were away.")
+  }
+}
+
+fn expected_tally(outlook: Outlook) -> Text {
+  verdict = outlook.forecast.verdict
+  reason: Text = match outlook.forecast.certainty {
+    :sure => grounds(verdict)
+    :may_have_more_ways if verdict is :certain => "may have got out"
+    :may_have_more_ways => "at least {grounds(verdict)}"
+    :may_not_know_it => "may not know it"
+  }
+
+  change = signed(verdict.points())
+  if outlook.forecast.certainty == :sure or verdict.points() == 0 {
+    "{reason}: {change}, so trust would be {outlook.after.trust}"
+  } else {
+    "{reason}: 0 to {change}, so trust would be {outlook.before.trust} to {outlook.after.trust}"
   }
 }

@@ -3,13 +3,13 @@ import ./page { Page }
 import ./session { Session }
 
 // Returns the answer with each run of spaces and line breaks as one space.
-fn ask(edit show: Session, line: Str) -> Text {
+pub fn ask(edit show: Session, line: Str) -> Text {
   var out = Page.new()
   show.respond(line, edit out)
   out.lines.join(" ").words().list().join(" ")
 }
 
-fn season_after(lines: [Str]) -> Session {
+pub fn season_after(lines: [Str]) -> Session {
   var opening = Page.new()
   var show = Session.new(1, edit opening)
   for line in lines { _ = ask(edit show, line) }
@@ -23,7 +23,9 @@ fn wait_to_the_end(edit show: Session) -> Text {
 }
 
 // Returns what stands between each pair of square brackets.
-fn tallies(text: Str) -> List<Text> { text.split('[').list()[1..].map(part => "{part.cut(']').0}") }
+pub fn tallies(text: Str) -> List<Text> {
+  text.split('[').list()[1..].map(part => "{part.cut(']').0}")
+}
 
 test "a season with no lie in it has the tallies that it always had" {
   var show = season_after([]), text = ""

@@ -5,6 +5,7 @@ import ./drama
 import ./finale
 import ./game { AlreadyConvinced, Game, LieRefusal, Move, believes }
 import ./page { Page }
+import ./rehearsal
 import ./screens
 import ./view { View, differ_only_in_hidden }
 import ./wording { names_of }
@@ -57,6 +58,7 @@ pub fn Session.respond(edit self, line: Str, edit out: Page) {
 
   match command {
     :play(move) => @play(move, edit out)
+    :rehearse(listener, memory) => rehearse(edit out, View.new(@season), listener, memory)
     :dig(memory) => @dig(memory, edit out)
     :recall(memory) => screens.history(edit out, View.new(@season), memory)
     :family => screens.family(edit out, View.new(@season))
@@ -76,6 +78,18 @@ fn advice(mistake: Mistake, memory_count: Int) -> Text {
     :unknown_relative => "Your relatives are {names_of(Relative.all)}."
     :unknown_memory => "Your memories are numbered from 1 to {memory_count}."
     :usage(verb) => "That line goes: {verb.usage}"
+  }
+}
+
+fn already_convinced(relative: Relative) -> Text {
+  "{relative.title} is already convinced. Save your breath for the others."
+}
+
+fn rehearse(edit out: Page, view: View, listener: Relative, memory: Int) {
+  if rehearsal.rehearse(view, listener, memory) is some(trial) {
+    drama.narrate_rehearsal(edit out, view.memories[memory], trial)
+  } else {
+    out.paragraph(already_convinced(listener))
   }
 }
 
@@ -100,8 +114,7 @@ fn Session.play(edit self, move: Move, edit out: Page) {
   // allow(slow-guard): it adds up five relatives' trust, once an episode.
   episode = @season.play(move) catch refusal {
     out.paragraph(match refusal {
-      AlreadyConvinced(asked) =>
-        "{asked.relative.title} is already convinced. Save your breath for the others."
+      AlreadyConvinced(asked) => already_convinced(asked.relative)
       LieRefusal(reason) => reason_not_to_lie(reason)
     })
 

@@ -25,6 +25,8 @@ test "mistakes and lookups leave the season as it was" {
     "m b",
     "family",
     "recall 3",
+    "rehearse a 19",
+    "rehearse a",
     "dig 0",
     "slap",
     "tell a",
@@ -44,6 +46,7 @@ type Typed =
   | anything(Text)
   | tell(Relative, u8)
   | plant(Relative, u8)
+  | rehearse(Relative, u8)
   | verb(Verb)
   | numbered(Verb, u8)
   | named(Verb, Relative)
@@ -57,6 +60,7 @@ test "whatever is typed, the answer is plain lines that fit" (seed: u32, lines: 
       :anything(text) => text
       :tell(listener, number) => "tell {listener.name} {number % 26}"
       :plant(listener, number) => "plant {listener.name} {number % 26}"
+      :rehearse(listener, number) => "rehearse {listener.name} {number % 26}"
       :verb(verb) => verb.name
       :numbered(verb, number) => "{verb.name} {number % 26}"
       :named(verb, relative) => "{verb.name} {relative.name}"
