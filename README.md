@@ -22,12 +22,13 @@ In season 1, `tell augusta 19` begins:
 |-|-|
 | `tell NAME N` | offer memory N to a relative and everyone with them, which takes the episode |
 | `plant NAME N` | tell them a false version of memory N instead, twice a season, which takes the episode |
+| `rehearse NAME N` | see what to expect from `tell NAME N`, as often as you like |
 | `wait` | let the episode pass |
 | `dig N` | find where memory N went while you were away, five times a season |
 | `memories [NAME]`, `recall N` | list your memories, or see what you know of one's history |
 | `family`, `look`, `help`, `quit` | see who gossips, who is where and the rules, or leave |
 
-Words can be shortened, as in `t a 19`.
+Words can be shortened, as in `t a 19`. `r` and `re` mean `recall`, and `reh` means `rehearse`.
 
 A memory moves a relative who witnessed it or learned of it before you came home, and only the
 first time that they hear it. A *secret*, which has no way out to a stranger, earns 5 trust. With
@@ -37,6 +38,19 @@ that has it is a way out, and so is each time that it has been said aloud since 
 Your rival speaks after you, and what he earns comes off your trust. He may use what you have just
 said, if someone in the room carries it to him. A relative is convinced for good at 7 trust, once
 they have heard a secret. Convince all five to win.
+
+### Rehearsing
+A rehearsal takes no episode, dig or lie, and nobody hears it. It gives a tally for each relative in
+the room, with their trust from before your rival's move, and says who would be convinced. Lies
+can't be rehearsed. In season 1, `dig 9` and then `rehearse augusta 9` ends:
+
+      AUGUSTA   [memory 9, can't check it: 0, so trust would be 0]
+      EVERETT   [memory 9, no way out: +5, so trust would be 5]
+
+The mirror only knows what you do. Without the dig, you get a range:
+
+      AUGUSTA   [memory 9, may not know it: 0 to +5, so trust would be 0 to 5]
+      EVERETT   [memory 9, may have got out: 0 to +5, so trust would be 0 to 5]
 
 ### Lies
 You can trap your rival with two lies a season, about different memories. A lie is refused, at no

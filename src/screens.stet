@@ -30,13 +30,14 @@ pub fn opening(edit out: Page, seed: u32) {
   out.line()
   out.paragraph("""
     Try "family" and "memories augusta". Then "dig" into a memory, or "tell augusta" one, by its
-    number. "help" has the rules.
+    number. You can "rehearse augusta" one first. "help" has the rules.
     """)
 }
 
 const command_help: List<(Text, Text)> = [
   ("tell NAME N", "Offer memory N to a relative and all who are with them. Takes the episode."),
   ("plant NAME N", "Tell them a false version of memory N instead. Takes the episode."),
+  ("rehearse NAME N", "See what to expect from \"tell NAME N\". Takes no time, and nobody hears."),
   ("wait", "Let the episode pass."),
   (
     "dig N",
@@ -72,6 +73,11 @@ pub fn help(edit out: Page) {
     Your rival is judged in the same way, and what he earns comes off your trust. A relative is
     convinced for good once their trust is {game.trust_needed} and they have heard a secret from
     you.
+    """)
+  out.line()
+  out.paragraph("""
+    A REHEARSAL ("reh" for short) shows trust from before your rival's move. If you don't know what
+    became of the memory while you were away, it may only give a range. Lies can't be rehearsed.
     """)
   out.line()
   out.paragraph("""

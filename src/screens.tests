@@ -48,3 +48,10 @@ test "the opening and the help explain lies" {
   expect rules.contains("plant NAME N") and rules.contains("You have 2 LIES a season")
   expect rules.contains("costs 3 trust") and rules.contains("gets back all the trust")
 }
+
+test "the opening and the help explain rehearsing" {
+  expect shown((edit out) => opening(edit out, 1)).join(" ").contains("\"rehearse augusta\"")
+
+  rules = shown((edit out) => help(edit out)).join(" ")
+  expect rules.contains("rehearse NAME N") and rules.contains("it may only give a range")
+}
