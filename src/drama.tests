@@ -1,5 +1,5 @@
 import ./past
-import ./recollection { Recollection }
+import ./recollection { Forecast, Recollection }
 import ./testimony { Testimony }
 import ./trail { Trail }
 
@@ -73,4 +73,19 @@ test "a relative who has heard it before says from whom" {
 
   expect reply(Voice { speaker: :augusta }, [], 2, reaction)
     == "I am old, not deaf. Your competition told me that in the family crypt."
+}
+
+test "a rehearsal gives no range if the known ways out already leave nothing to earn" {
+  verdict: Verdict = :doubtful(cast.Outsider.all.map(outsider => Holder.outsider(outsider)))
+  standing = game.Standing { trust: -3 }
+  var outlook = Outlook {
+    listener: :blanche,
+    forecast: Forecast { verdict, certainty: :may_have_more_ways },
+    before: standing,
+    after: standing,
+  }
+
+  expect expected_tally(outlook) == "at least 4 ways out: 0, so trust would be -3"
+  outlook.forecast.certainty = :may_not_know_it
+  expect expected_tally(outlook) == "may not know it: 0, so trust would be -3"
 }

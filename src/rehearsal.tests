@@ -1,6 +1,8 @@
-// Rehearsals, as the player sees them. Every case is played in season 1.
+// Rehearsals, as the player sees them. The single cases are played in season 1.
+import random
 import ./lies { ask, season_after, tallies }
 import ./page { Page }
+import ./seasons { erratic_line }
 import ./session { Session }
 
 fn printed(edit show: Session, line: Str) -> List<Text> {
@@ -140,4 +142,100 @@ test "but not for a relative who has shown that they can't check it" {
   expect ask(edit show, "recall 6").contains("You don't know what became of it")
   expect ask(edit show, "rehearse blanche 6")
     .ends_with("[memory 6, can't check it: 0, so trust would be 0]")
+}
+
+// A tally as it's printed. A single number is read as a range from itself to itself.
+data Tally { subject: Text, reason: Text, change: (Int, Int), trust: (Int, Int) }
+
+fn read_range(text: Str) -> (Int, Int) {
+  numbers = text.words().filter_map(word => word.to_int())
+  (numbers[0], numbers[numbers.size - 1])
+}
+
+fn read_tally(text: Str) -> Tally {
+  (grounds, some(sums)) = text.cut(':') else panic("a tally has a colon")
+  (subject, some(reason)) = grounds.cut_text(", ") else panic("a tally has a reason")
+  (change, some(trust)) = sums.cut(',') else panic("a tally gives the trust")
+  Tally { subject, reason, change: read_range(change), trust: read_range(trust) }
+}
+
+fn check_tally(expected: Tally, real: Tally) {
+  expect expected.subject == real.subject
+  expect expected.change.0 <= real.change.0 <= expected.change.1
+  expect expected.trust.0 - expected.change.0 == real.trust.0 - real.change.0
+  expect expected.trust.1 - expected.change.1 == real.trust.0 - real.change.0
+  if expected.reason == "may have got out" {
+    expect real.reason.ends_with(" out")
+  } else if expected.reason.starts_with("at least ") {
+    expect real.reason.ends_with(" out")
+    expect read_range(real.reason).0 >= read_range(expected.reason).0
+  } else if expected.reason != "may not know it" {
+    expect expected == real
+  }
+}
+
+// Rehearses a line, and then says it in a copy of the session. Returns the rehearsal.
+fn check_rehearsal(edit show: Session, asked: Relative, number: Int) -> Text {
+  is_uncovered = not ask(edit show, "recall {number}").contains("You don't know")
+  rehearsed = ask(edit show, "rehearse {asked.name} {number}")
+  var trial = copy show
+  told = "{ask(edit trial, "tell {asked.name} {number}").cut_text("MEANWHILE").0}"
+  if told.contains("is already convinced") {
+    expect rehearsed == told
+    return rehearsed
+  }
+
+  // Both begin with the same room, company and words.
+  scene = rehearsed.cut_text(" [").0.trim_prefix("You rehearse for ")
+  expect told.starts_with("You find {scene} ")
+
+  expected = tallies(rehearsed).map(text => read_tally(text))
+  real = tallies(told).map(text => read_tally(text))
+  expect expected.size == real.size
+  for i, tally in expected { check_tally(tally, real[i]) }
+  if is_uncovered {
+    expect expected == real and not rehearsed.contains("might be convinced")
+  }
+
+  for relative in Relative.all {
+    is_won = told.contains("{relative.title} is CONVINCED.")
+    if not rehearsed.contains("{relative.title} might be convinced.") {
+      expect rehearsed.contains("{relative.title} would be convinced.") == is_won
+    }
+  }
+
+  rehearsed
+}
+
+test "over whole seasons, telling a memory never contradicts its rehearsal, which changes nothing" {
+  set_time_limit(120s)
+  var rehearsals = ""
+  for seed in 0..20 {
+    var opening = Page.new(), rng = random.new(seed)
+    var show = Session.new(u32(seed), edit opening)
+    var plain = copy show
+    while not show.is_over() {
+      for asked in Relative.all {
+        for number in 1..=24 { rehearsals.add(check_rehearsal(edit show, asked, number)) }
+      }
+
+      line = erratic_line(show.season, edit rng)
+      expect printed(edit show, line) == printed(edit plain, line)
+    }
+  }
+
+  // Every reason has come up. A hidden memory that is worth nothing is rare, and is in drama.tests.
+  for words in [
+    "can't check it",
+    "heard it before",
+    "no way out",
+    "may have got out",
+    "may not know it: 0 to",
+    "at least 2 ways out: 0 to +2",
+    "would be convinced",
+    "might be convinced",
+    "already convinced",
+  ] {
+    expect rehearsals.contains(words)
+  }
 }

@@ -127,7 +127,11 @@ test "a relative's list leaves out a memory that is worth nothing" {
 fn lookups() -> List<Text> {
   var lines: List<Text> = ["look", "family", "help", "memories"]
   for relative in Relative.all { lines.push("memories {relative.name}") }
-  for number in 1..=24 { lines.push("recall {number}") }
+  for number in 1..=24 {
+    lines.push("recall {number}")
+    lines.push("rehearse {Relative.all[number % 5].name} {number}")
+  }
+
   lines
 }
 
