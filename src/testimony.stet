@@ -94,6 +94,10 @@ pub type Testimony {
   }
   // Nobody has caught a lie that the player hasn't told.
   claim if @lie is none { @catches.is_empty() }
+  // If nobody caught the lie, nobody who heard it can check the detail.
+  claim if @lie is some(lie) and @catches.is_empty() {
+    every listener in lie.gathering.relatives { not @trail.can_check(listener) }
+  }
   // The rival has only repeated a lie that reached him, and none reached him if the player was
   // caught.
   claim every caught in @catches { (caught.liar == :rival) == (@lie_informer is not none) }

@@ -77,6 +77,7 @@ pub fn Trail.source_for(self, relative: Relative) -> Passage? {
 
 // Lists the ways that a stranger could have learned the detail, oldest first.
 pub fn Trail.ways(self) -> List<Holder> {
+  claim result == exposed_holders(@passages)
   claim every way in result { is_exposed(way) and @has_reached(way) }
   claim every passage in @passages {
     if is_exposed(passage.to) { result.has(passage.to) }
@@ -89,9 +90,25 @@ pub fn Trail.ways(self) -> List<Holder> {
   ways_in(@passages)
 }
 
+// Each holder that a stranger could get at, in the order in which they first received the detail.
+pub spec fn exposed_holders(passages: [Passage]) -> [Holder] {
+  claim result.all_distinct(way => way)
+  claim every way: Holder {
+    result.has(way) == (is_exposed(way) and any passage in passages { passage.to == way })
+  }
+
+  last = passages.last() else return []
+  earlier = exposed_holders(passages[..passages.size - 1])
+  if is_exposed(last.to) and not earlier.has(last.to) { earlier + [last.to] } else { earlier }
+}
+
 pub fn ways_in(passages: [Passage]) -> List<Holder> {
+  claim result == exposed_holders(passages)
+
   var ways = List<Holder>()
-  for passage in passages {
+  for done, passage in passages {
+    invariant ways == exposed_holders(passages[..done])
+
     if is_exposed(passage.to) { ways.push_unique(passage.to) }
   }
 
