@@ -307,6 +307,20 @@ pub spec fn is_forbidden_lie(season: Game, move: Move) -> Bool {
     and forbids_lie(season, memory, gathering)
 }
 
+// Each relative in the room gives their verdict on the memory, and gains just what it earns.
+pub spec fn is_fair_hearing(talk: Conversation, before: [Memory]) -> Bool {
+  0 <= talk.memory < before.size
+    and talk.reactions.size == talk.gathering.relatives.size
+    and every i, reaction in talk.reactions {
+      reaction.listener == talk.gathering.relatives[i]
+        and reaction.response is :judged(verdict)
+        and verdict == before[talk.memory].testimony.verdict(reaction.listener)
+        and reaction.standing.trust == trust_in(before, reaction.listener) + verdict.points()
+        and reaction.standing.has_heard_secret
+          == (had_secret(before, reaction.listener) or verdict is :certain)
+    }
+}
+
 // Plays one episode: the player's move, and then the rival's.
 pub fn Game.play(edit self, move: Move) -> Episode {
   require @ending() is none
@@ -328,6 +342,14 @@ pub fn Game.play(edit self, move: Move) -> Episode {
       or is_forbidden_lie(old self, move))
   claim if succeeds {
     @episode == old @episode + 1 and @dug == old @dug and @is_staged()
+  }
+
+  // The memory that was asked for is told to everyone in that relative's room.
+  claim if succeeds and move is :tell(listener, memory) {
+    result.yours is some(talk)
+      and talk.memory == memory
+      and talk.gathering == (old @gatherings).first_where(each => each.relatives.has(listener))
+      and is_fair_hearing(talk, old @memories)
   }
 
   // The rival only repeats a lie that the player has just told, and that someone carried to him.
@@ -485,6 +507,8 @@ fn Game.converse(edit self, speaker: Claimant, memory: Int, gathering: Gathering
     every listener in gathering.relatives { not believes(@memories, listener) }
   }
 
+  claim result.memory == memory and result.gathering == gathering
+  claim if speaker == :you { is_fair_hearing(result, old @memories) }
   claim if speaker == :rival {
     every relative: Relative {
       own_trust(@memories, relative) == own_trust(old @memories, relative)
@@ -504,6 +528,12 @@ fn Game.converse(edit self, speaker: Claimant, memory: Int, gathering: Gathering
       and (speaker == :you or own_trust(@memories, relative) == own_trust(old @memories, relative))
   } by {
     more_hearings_keep_trust(old @memories, @memories, memory, hearings, speaker, relative)
+  }
+
+  prove if speaker == :you {
+    every hearing in hearings { gains_just(old @memories, @memories, hearing) }
+  } by {
+    own_hearings_add_up(old @memories, @memories, memory, hearings)
   }
 
   reactions = hearings.map(hearing => {
@@ -597,6 +627,35 @@ proof fn more_hearings_keep_trust(
 
   totals_grow(before, after, at, added, [], relative)
   prove earned_in(added, :you, relative) >= 0
+}
+
+spec fn gains_just(before: [Memory], after: [Memory], hearing: Hearing) -> Bool {
+  trust_in(after, hearing.listener) == trust_in(before, hearing.listener) + hearing.verdict.points()
+    and had_secret(after, hearing.listener)
+      == (had_secret(before, hearing.listener) or hearing.verdict is :certain)
+}
+
+// When the player speaks to a room, each listener gains just what their own verdict earns.
+proof fn own_hearings_add_up(before: [Memory], after: [Memory], at: Int, added: [Hearing]) {
+  require 0 <= at < before.size and after == before.with_item_at(at, after[at])
+  require after[at].testimony.hearings == before[at].testimony.hearings + added
+  require after[at].testimony.catches == before[at].testimony.catches
+  require every hearing in added { hearing.scene.speaker == :you }
+  require added.all_distinct(hearing => hearing.listener)
+  claim every hearing in added { gains_just(before, after, hearing) }
+
+  prove every i in 0..added.size { gains_just(before, after, added[i]) } by {
+    totals_grow(before, after, at, added, [], added[i].listener)
+    only_hearing_counts(added, i)
+  }
+}
+
+proof fn only_hearing_counts(hearings: [Hearing], at: Int) {
+  require 0 <= at < hearings.size and hearings.all_distinct(hearing => hearing.listener)
+  claim earned_in(hearings, hearings[at].scene.speaker, hearings[at].listener)
+    == hearings[at].verdict.points()
+
+  if at < hearings.size - 1 { only_hearing_counts(hearings[..hearings.size - 1], at) }
 }
 
 // Catches that are added to one memory can only shake a relative who catches the player.
