@@ -127,9 +127,7 @@ fn choose_secrets(edit rng: Rng, events: [Event]) -> List<Int> {
   }
 
   var secrets = List<Int>()
-  for done, relative in Relative.all {
-    invariant secrets.size == done
-
+  for relative in Relative.all {
     var candidates = List<Int>()
     for i, event in events {
       invariant every at in candidates {

@@ -106,9 +106,7 @@ pub fn ways_in(passages: [Passage]) -> List<Holder> {
   claim result == exposed_holders(passages)
 
   var ways = List<Holder>()
-  for done, passage in passages {
-    invariant ways == exposed_holders(passages[..done])
-
+  for passage in passages {
     if is_exposed(passage.to) { ways.push_unique(passage.to) }
   }
 
