@@ -95,6 +95,17 @@ For every lie (src/testimony.stet, src/game.stet and src/rival.stet):
   none just when he has the true memory or there are none. That he is offered every room, told who
   has caught him already, and then says it in the room that he picked, is only tested.
 
+For every rehearsal (src/rehearsal.stet, src/recollection.stet and src/session.stet):
+- It leaves the season just as it was, including the luck that's still to come.
+- It's refused just when telling the memory would be, and otherwise has the same room and listeners.
+- An exact forecast is just the verdict and the trust that telling it would bring, and is right
+  about who would be convinced. It's always exact if the memory's history is uncovered.
+- With any other, the real trust lies in the range, a relative who weighs the memory finds no fewer
+  ways out, and nobody is convinced unless the forecast allows for it. One who is known to be able
+  to check it does weigh it.
+- The words and numbers in which a forecast is printed are only tested, and so are how wide a range
+  is and the other times that a forecast is exact.
+
 For every season (src/game.stet, src/past.stet, src/rival.stet and src/session.stet):
 - Each relative starts with a different memory that they can check and that has no way out.
 - A relative's trust is what the player has earned from them, less 3 for each time that they caught
@@ -104,6 +115,8 @@ For every season (src/game.stet, src/past.stet, src/rival.stet and src/session.s
   they could check, and that had no way out until he said it.
 - A convinced relative stays convinced. Each episode begins with all the others in the house, and
   nobody who is convinced.
+- A memory that the player tells is the one that he asked for. Everyone in that relative's room
+  judges it, and gains just what their verdict earns.
 - The season is won just when all five are convinced, and is otherwise over just after episode 12.
 - Waiting, or telling a memory to a relative who isn't convinced, is always accepted and takes one
   episode, and a lie that's accepted takes one too. A mistake, a lookup or a refused move leaves the
@@ -115,7 +128,7 @@ For every season (src/game.stet, src/past.stet, src/rival.stet and src/session.s
 
 For any two seasons that differ only in the years that the player hasn't uncovered, and in what the
 rival has learned (src/view.stet and src/session.stet):
-- `look`, `memories`, `recall`, `family`, `help` and every mistake print the same lines.
+- `look`, `memories`, `recall`, `rehearse`, `family`, `help` and every mistake print the same lines.
 - A dig is refused in both or in neither, for the same reason, and uncovers no other memory.
 - A lie to any one room is refused in both or in neither, for the same reason.
 - The proof stops at what's printed after a dig, a move or a refusal, which is only tested. What the rival
@@ -128,9 +141,11 @@ again if it doesn't. That leaves out the rival and the number of episodes, so no
 known to be winnable.
 
 ## What's only tested
-- Which holders are ways out, the points for each number of them, and that a move tells the memory
-  that was asked for to everyone in that room. Whole seasons are compared with a plain model,
-  which also covers lies, and how much trust each catch is said to give back.
+- Which holders are ways out, the points for each number of them, and that a lie is about the memory
+  that was asked for and is told to everyone in that room. Whole seasons are compared with a plain
+  model, which also covers lies, and how much trust each catch is said to give back.
+- What a rehearsal prints. At each moment of 20 seasons, every memory is rehearsed for every
+  relative, and the lines are compared with those that telling it prints.
 - That a lie reaches the rival with the same luck as a secret, and that a season with no lie plays
   as it did before there were lies, over 100 seasons.
 - What relatives say, and to which claimant. Over whole seasons, each reply is compared word for
