@@ -101,8 +101,8 @@ For every rehearsal (src/rehearsal.stet, src/recollection.stet and src/session.s
 - An exact forecast is just the verdict and the trust that telling it would bring, and is right
   about who would be convinced. It's always exact if the memory's history is uncovered.
 - With any other, the real trust lies in the range, a relative who weighs the memory finds no fewer
-  ways out, and nobody is convinced unless the forecast allows for it. One who is known to be able
-  to check it does weigh it.
+  ways out, and nobody is convinced unless the forecast allows for it. They do weigh it, unless the
+  forecast is that they may not know it.
 - The words and numbers in which a forecast is printed are only tested, and so are how wide a range
   is and the other times that a forecast is exact.
 
