@@ -68,72 +68,79 @@ A lie is no way out for the true memory, and doesn't count as hearing it. Catchi
 uncovers that memory's history. In season 1, try `tell a 19`, `tell b 4` and `plant blanche 1`.
 
 ## What's proved
-The proofs are about calls that return. That the game never crashes is only tested.
+The game keeps a record of where each memory has been, and of all that either claimant has said. The
+proofs are about what follows from that record. These gaps apply to every rule below, and are only
+tested:
+- That the line you type is carried out as that command, for that relative and that memory.
+- That each move, yours or your rival's, goes into the record just as it was played. So it's proved
+  what a memory earns when you tell it, but only tested that the relative keeps those points.
+- That the words and numbers on the screen match the record.
+- What counts as a way out, and how many points each number of them earns.
+- That the game never crashes or hangs.
 
-For every memory, whatever is played (src/trail.stet and src/testimony.stet):
-- It only ever earns points from a relative who is on record as having it before the homecoming.
-  Hearing it from a claimant never makes a relative able to check it.
+Memories (src/trail.stet and src/testimony.stet):
+- A memory only moves a relative who had it before you came home. Hearing it from a claimant never
+  lets them check it.
 - It earns nothing from a relative who has already heard it from either claimant.
-- The rival only says it if it reached him, and he is never a witness. Whoever passed it on had
-  received it, and its route can be followed back to the event.
-- A doubtful verdict holds at least one way out. Each is on record, none is counted twice and none
-  is left out. The words in which a relative names them are only tested.
-- A verdict is certain only if there is no way out, and is never certain when the rival speaks.
-  More ways out are never worth more points.
+- Your rival is never a witness. He only says a memory that has reached him, by a route that leads
+  back to the event.
+- A relative who doubts a memory has at least one way out for it. Each is real, none is counted
+  twice and none is left out.
+- A memory only counts as a secret if it has no way out, and never when your rival says it.
+- More ways out never earn more points.
 
-For every lie (src/testimony.stet, src/game.stet and src/rival.stet):
-- Only a relative who can check the memory catches it, and the source that they give is on record.
-  The words in which they give it are only tested. Everyone who hears the player's lie and can
-  check the memory does catch him.
-- The rival only repeats a lie in the episode in which the player told it, only if nobody caught
-  the player, and only if someone who was in that room is on record as carrying it to him.
-- Telling it, or repeating it, changes no memory's trail or hearings, and those alone decide what a
-  memory is worth.
-- It's refused just when the relative is convinced, two lies have been told, that memory has been
-  lied about, or the history that the player knows shows that someone in the room can check it.
-- Of the rooms that he is offered, he picks the first with the most relatives to catch him. He picks
-  none just when he has the true memory or there are none. That he is offered every room, told who
-  has caught him already, and then says it in the room that he picked, is only tested.
+Trust and the season (src/game.stet, src/past.stet and src/session.stet):
+- Each relative starts with a different secret that they can check.
+- Everyone in the room judges a memory that you tell, and their tally adds just what it earns.
+- A relative's trust is what you have earned, less 3 for each lie that they caught you in, and less
+  what your rival has earned. Once they have caught him, nothing that he has said or says comes off
+  it, for the rest of the season.
+- A relative is convinced just when their trust is 7 or more and you have told them a secret that
+  they could check. They then stay convinced.
+- Each episode begins with all the unconvinced relatives in the house, and none of the convinced.
+- You win just when all five are convinced. Otherwise the season ends after episode 12.
+- You can always wait, or tell a memory to a relative who isn't convinced. That takes one episode,
+  and so does a lie that isn't refused.
+- A mistake, a lookup or a refused move changes nothing, and a dig takes no episode.
 
-For every rehearsal (src/rehearsal.stet, src/recollection.stet and src/session.stet):
-- It leaves the season just as it was, including the luck that's still to come.
-- It's refused just when telling the memory would be, and otherwise has the same room and listeners.
-- An exact forecast is just the verdict and the trust that telling it would bring, and is right
-  about who would be convinced. It's always exact if the memory's history is uncovered.
-- With any other, the real trust lies in the range, a relative who weighs the memory finds no fewer
-  ways out, and nobody is convinced unless the forecast allows for it. They do weigh it, unless the
-  forecast is that they may not know it.
-- The words and numbers in which a forecast is printed are only tested, and so are how wide a range
-  is and the other times that a forecast is exact.
+Lies (src/testimony.stet and src/game.stet):
+- A lie is refused just when the relative is convinced, you have told two, you have lied about that
+  memory already, or the history that you know shows that someone in the room can check it.
+- Only a relative who can check the memory catches a lie, and they have a true source for it.
+  Everyone who hears your lie and can check the memory does catch you.
+- Your rival only repeats a lie in the episode in which you told it, and only if nobody caught you
+  and someone in that room carried it to him.
+- A lie never changes what the true memory is worth, whoever says it.
 
-For every season (src/game.stet, src/past.stet, src/rival.stet and src/session.stet):
-- Each relative starts with a different memory that they can check and that has no way out.
-- A relative's trust is what the player has earned from them, less 3 for each time that they caught
-  him lying, and less what the rival has earned. Once they have caught the rival, which they never
-  forget, nothing that he has said or says comes off it.
-- They are convinced just when their trust is 7 or more and the player has told them something that
-  they could check, and that had no way out until he said it.
-- A convinced relative stays convinced. Each episode begins with all the others in the house, and
-  nobody who is convinced.
-- A memory that the player tells is the one that he asked for. Everyone in that relative's room
-  judges it, and gains just what their verdict earns.
-- The season is won just when all five are convinced, and is otherwise over just after episode 12.
-- Waiting, or telling a memory to a relative who isn't convinced, is always accepted and takes one
-  episode, and a lie that's accepted takes one too. A mistake, a lookup or a refused move leaves the
-  season as it was, and a dig takes no episode. Which command a line stands for is only tested.
-- For his usual move, of the rooms that he is offered, the rival picks the room and memory that earn
-  him most from those who haven't caught him, and picks none just when nothing would earn anything.
-  That he is offered every room, told who has caught him, and then says what he picked, is only
-  tested.
+Your rival's choices (src/rival.stet):
+- For his usual move, he picks the room and the memory that earn him most from those who haven't
+  caught him. He picks none just when nothing would earn anything.
+- For a lie, he picks the first room with the most relatives to catch him. He picks none just when
+  he has the true memory, or nobody would catch him.
+- Only the choosing is proved. It's only tested that he considers every room, knows who has caught
+  him, and then does what he picked.
 
-For any two seasons that differ only in the years that the player hasn't uncovered, and in what the
-rival has learned (src/view.stet and src/session.stet):
-- `look`, `memories`, `recall`, `rehearse`, `family`, `help` and every mistake print the same lines.
-- A dig is refused in both or in neither, for the same reason, and uncovers no other memory.
-- A lie to any one room is refused in both or in neither, for the same reason.
-- The proof stops at what's printed after a dig, a move or a refusal, which is only tested. What the rival
-  says does depend on what he has learned. The ending, which shows his sources, is proved to wait
-  until the season is over.
+Rehearsals (src/rehearsal.stet, src/recollection.stet and src/session.stet):
+- Rehearsing changes nothing, not even the luck that's still to come.
+- A rehearsal is refused just when telling the memory would be. Otherwise it has the same room and
+  the same listeners.
+- An exact tally is just what telling the memory would bring, before your rival's move, and is right
+  about who would be convinced. The tally is always exact if the memory's history is uncovered. The
+  other times that it's exact are only tested.
+- If it gives a range, the real trust lies in that range, and nobody is convinced unless it said
+  that they might be. The width of the range is only tested.
+- Unless it says that a relative may not know the memory, it's right about whether they can check
+  it. If they can, they find at least as many ways out as it said.
+
+What's hidden from you (src/view.stet and src/session.stet). That means the years that you haven't
+uncovered, and what your rival has learned:
+- It makes no difference to what `look`, `memories`, `recall`, `rehearse`, `family`, `help` or a
+  mistake prints.
+- It makes no difference to whether a dig or a lie is refused, or why.
+- A dig uncovers no other memory.
+- The ending, which shows your rival's sources, waits until the season is over.
+- It's only tested that what's printed after a dig or a move, even a refused one, gives away no more
+  than it should. What your rival says does depend on what he has learned.
 
 ## What's checked as it runs
 Each new past is checked to give every relative memories that are worth 7 trust in all, and is drawn
@@ -141,9 +148,9 @@ again if it doesn't. That leaves out the rival and the number of episodes, so no
 known to be winnable.
 
 ## What's only tested
-- Which holders are ways out, the points for each number of them, and that a lie is about the memory
-  that was asked for and is told to everyone in that room. Whole seasons are compared with a plain
-  model, which also covers lies, and how much trust each catch is said to give back.
+- The record, the ways out and the points. Whole seasons are compared with a plain model, which also
+  covers lies: that everyone in the room hears one, who catches the rival, and how much trust each
+  catch is said to give back.
 - What a rehearsal prints. At each moment of 20 seasons, every memory is rehearsed for every
   relative, and the lines are compared with those that telling it prints.
 - That a lie reaches the rival with the same luck as a secret, and that a season with no lie plays
