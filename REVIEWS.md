@@ -41,3 +41,39 @@ I made three slips, each in its own copy of the program. `stet prove` passed all
 
 README.md's words about what's proved ruled out each of them. It now says that these parts are only
 tested.
+
+## 2027-01-09, at 6842330
+**No bug found.** The review above checked the numbers, so this one checked the words, and the
+program at a real terminal.
+
+### What I tried
+- 31,000 seasons of the built program, 0 to 29,999 and the highest 1,000, with digs and lies. I
+  first dug up each season's whole past, in five separate games. No past had anyone pass on a detail
+  before they had it, or receive it twice. Before every move I compared `recall` for all 24
+  memories, and `memories` for everyone and for each relative, word for word with that past. They
+  agreed, and so did the trust in `family`, and every way out and source that a relative named.
+- The endings of those seasons, with each number convinced from 0 to 5. The names were right, and
+  every route under HOW HE KNEW was in the record. The rival never paid two outsiders or robbed two
+  relatives, and never had from gossip what his homework should have given him. No line was over 79
+  columns.
+- A terminal: resizing, stopping and resuming in the middle of a line, erasing, an arrow key, pasted
+  moves, Ctrl-D after half a line, an interrupt, a hangup, output held by Ctrl-S for 70 s, and a
+  non-blocking terminal that was full. Also two minutes of silence on a pipe. No move was lost or
+  played twice.
+- 300 games with no `--seed`. Each replayed exactly from the number in its first line.
+- 200,000 rehearsals in one episode (1 s, 30 MB), and the ticket's cases 1 to 7 by hand.
+
+### For the owner to decide
+Neither breaks a rule in NOTES.md. The four questions above are still open.
+1. **A lie that the player could know is hopeless is accepted without a word.** With `--seed 1`,
+   type `wait`, and the rival says memory 11. `plant blanche 11` then takes the episode and one of
+   the two lies, though he never falls for a lie about a memory that he has. So does
+   `plant blanche 18` after `tell a 19`, `tell a 17` and `dig 18`, though only Augusta can check it,
+   and she is convinced. Both look just like a lie that bad luck kept from him, and lies can't be
+   rehearsed. `help` gives both rules. Should these be refused at no cost, as a lie that would be
+   caught is? That would give away nothing that's hidden.
+2. **A relative who is convinced by a trap greets the player in the rival's scene.** With
+   `--seed 5609`, type `t a 6`, `t c 24`, `t d 7` and `plant c 12`. The player is with Conrad in the
+   library. At the stables, Delphine catches the rival, and the next line is `Delphine slaps you,
+   weeps, and slaps you again. "Twenty years, Dorian!"` The tally is right. Should a trap have lines
+   of its own?
