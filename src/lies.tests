@@ -1,4 +1,4 @@
-// Lies, as the player sees them. Every case is played in season 1.
+// Lies, as the player sees them. A case is played in season 1 unless it names another.
 import ./page { Page }
 import ./session { Session }
 
@@ -9,9 +9,9 @@ pub fn ask(edit show: Session, line: Str) -> Text {
   out.lines.join(" ").words().list().join(" ")
 }
 
-pub fn season_after(lines: [Str]) -> Session {
+pub fn season_after(lines: [Str], seed: u32 = 1) -> Session {
   var opening = Page.new()
-  var show = Session.new(1, edit opening)
+  var show = Session.new(seed, edit opening)
   for line in lines { _ = ask(edit show, line) }
   show
 }
@@ -115,6 +115,56 @@ test "a lie is refused for nothing if the player knows that it would be caught" 
 test "a relative who has heard the true memory is still known to be able to check it" {
   var show = season_after(["tell a 19"])
   expect ask(edit show, "plant augusta 19").starts_with("Augusta can check that one")
+}
+
+const has_the_true_one = "Your rival has the true one, and wouldn't fall for it."
+const nobody_is_left = "Nobody is left to catch him out on that one."
+
+test "a lie is refused for nothing if the rival has said the true memory" {
+  var show = season_after(["wait"])
+  expect ask(edit show, "plant blanche 11") == has_the_true_one
+  house = ask(edit show, "look")
+  expect house.starts_with("=== EPISODE 2 ") and house.ends_with("Lies left: 2.")
+
+  // This one was never published.
+  show = season_after(["wait"], seed: 4)
+  expect not ask(edit show, "recall 7").contains("sold it")
+  expect ask(edit show, "plant delphine 7") == has_the_true_one
+}
+
+test "or if the player knows that it was published, which uncovers nothing" {
+  var show = season_after([])
+  expect ask(edit show, "plant blanche 12") == has_the_true_one
+  expect ask(edit show, "look").contains("Blanche trust 0 of 7")
+  expect ask(edit show, "recall 12").contains("You don't know what became of it")
+
+  _ = ask(edit show, "dig 6")
+  expect ask(edit show, "plant blanche 6") == has_the_true_one
+  expect ask(edit show, "plant conrad 6") == "Conrad can check that one, and would catch you."
+}
+
+test "or if all who can check it are convinced" {
+  var show = season_after(["tell a 19", "tell a 17", "dig 18"])
+  expect ask(edit show, "plant blanche 18") == nobody_is_left
+  house = ask(edit show, "look")
+  expect house.starts_with("=== EPISODE 3 ") and house.ends_with("Lies left: 2.")
+}
+
+test "or if they have all caught him already" {
+  var show = season_after(["plant blanche 19", "dig 9"])
+  expect ask(edit show, "plant blanche 9") == nobody_is_left
+
+  // Blanche and Delphine can still catch him.
+  _ = ask(edit show, "dig 15")
+  expect ask(edit show, "plant conrad 15").contains("[lie 15, ")
+}
+
+test "a lie that is only hopeless for a hidden reason is accepted" {
+  var show = season_after([])
+  expect ask(edit show, "plant blanche 6").contains("[lie 6, ")
+
+  show = season_after(["tell a 19", "tell a 17"])
+  expect ask(edit show, "plant blanche 18").contains("[lie 18, ")
 }
 
 test "the rival repeats a lie in the first of the best rooms, and gives back what he took" {
