@@ -275,17 +275,36 @@ pub fn Game.lies_left(self) -> Int {
   lie_allowance - @memories.count(memory => memory.testimony.lie is not none)
 }
 
-// The player has no lies left, has told this one, or knows that someone in the room can check it.
+// The player knows that the rival has the true memory, or that nobody is left to catch him.
+spec fn is_known_to_be_hopeless(season: Game, memory: Int) -> Bool {
+  require 0 <= memory < season.memories.size
+
+  detail = season.memories[memory].testimony
+  uncovered = is_uncovered(detail, season.dug.has(memory))
+  (any hearing in detail.hearings { hearing.scene.speaker == :rival })
+    or (any passage in visible_part(detail.trail.passages, uncovered) { passage.to is :press(_) })
+    or every relative: Relative {
+      believes(season.memories, relative)
+        or is_wary(season.memories, relative)
+        or uncovered and not detail.trail.can_check(relative)
+    }
+}
+
+// The player has no lies left or has told this one, or he knows that it can't work or that someone
+// in the room can check it.
 pub spec fn forbids_lie(season: Game, memory: Int, gathering: Gathering) -> Bool {
   require 0 <= memory < season.memories.size
 
   detail = season.memories[memory].testimony
   known = visible_part(detail.trail.passages, is_uncovered(detail, season.dug.has(memory)))
-  lies_told(season.memories) == 2 or detail.lie is not none or any relative in gathering.relatives {
-    any passage in known {
-      passage.to == :relative(relative) and passage.when is :year(_)
+  lies_told(season.memories) == 2
+    or detail.lie is not none
+    or is_known_to_be_hopeless(season, memory)
+    or any relative in gathering.relatives {
+      any passage in known {
+        passage.to == :relative(relative) and passage.when is :year(_)
+      }
     }
-  }
 }
 
 // Returns why the player can't lie about a memory to this room. It goes only by what he knows.

@@ -114,6 +114,9 @@ data Account {
   ways: Set<Holder>,
   heard_by: Set<Relative> = Set(),
   is_uncovered: Bool = false,
+  // The year in which it was first published.
+  published_in: Int? = none,
+  was_said_by_rival: Bool = false,
 }
 
 data Model {
@@ -137,6 +140,9 @@ fn Model.new(season: Game) -> Model {
       }
 
       if passage.to is :outsider(_) | :papers(_) | :press(_) { account.ways.add(passage.to) }
+      if passage.to is :press(_) and passage.when is :year(year) and account.published_in is none {
+        account.published_in = year
+      }
     }
 
     accounts.push(account)
@@ -158,6 +164,7 @@ fn Model.follow(edit self, episode: Int, speaker: Claimant, talk: Conversation) 
   }
 
   edit account = @accounts[talk.memory]
+  if speaker == :rival { account.was_said_by_rival = true }
   for reaction in talk.reactions {
     listener = reaction.listener
     is_ignored = speaker == :rival and @caught_him.has(listener)
@@ -211,6 +218,13 @@ fn Model.refuses_lie(self, gatherings: [Gathering], listener: Relative, memory: 
     or gatherings.any(
       room => room.relatives.has(listener) and room.relatives.any(each => known.has(each))
     )
+    or account.was_said_by_rival
+    or account.published_in is some(year) and (account.is_uncovered or year < 1967)
+    or Relative.all.all(each => {
+      @is_convinced(each)
+        or @caught_him.has(each)
+        or account.is_uncovered and not account.checkers.has(each)
+    })
 }
 
 // Returns where the rival should repeat the lie that the player has just told, if anywhere.
@@ -292,6 +306,7 @@ type Step =
   | tell(Relative, MemoryIndex)
   | repeat(Relative)
   | plant(Relative, MemoryIndex)
+  | dig_and_plant(Relative, MemoryIndex)
   | wait
 
 // Returns every reaction in the season.
@@ -300,11 +315,18 @@ fn check_season(seed: u32, steps: [Step]) -> List<Reaction> {
   var season = Game.new(seed), model = Model.new(season), last_told = 0
   for step in steps {
     if season.ending() is not none { break }
+    if step is :dig_and_plant(_, memory)
+        and not model.accounts[memory].is_uncovered
+        and season.digs_left() > 0 {
+      season.dig(memory)
+      model.accounts[memory].is_uncovered = true
+    }
+
     move: Move = match step {
       :play_well => choose_move(season, :careful)
       :tell(listener, memory) => :tell(listener, memory)
       :repeat(listener) => :tell(listener, last_told)
-      :plant(listener, memory) => :plant(listener, memory)
+      :plant(listener, memory) | :dig_and_plant(listener, memory) => :plant(listener, memory)
       :wait => :wait
     }
 
@@ -364,9 +386,10 @@ test "so do seasons that are full of attempts to lie, in which every kind of cat
   var reactions = List<Reaction>()
   for seed in 0..300 {
     var rng = random.new(seed)
-    steps: List<Step> = List.filled_by(24, _ => match rng.below(4) {
+    steps: List<Step> = List.filled_by(24, _ => match rng.below(5) {
       0 => Step.plant(Relative.all[rng.below(5)], rng.below(24))
-      1 => Step.repeat(Relative.all[rng.below(5)])
+      1 => Step.dig_and_plant(Relative.all[rng.below(5)], rng.below(24))
+      2 => Step.repeat(Relative.all[rng.below(5)])
       else => Step.play_well
     })
 
