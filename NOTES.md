@@ -1,10 +1,10 @@
 # Notes
 
 ## Open questions
-- What should a rehearsal show of a memory whose missing years are still hidden? The ticket's cases
-  all uncover the memory first. The exact tally would be a free dig, against rule 9, and a guess
-  could be contradicted, against rule 15. So it gives a range, as in `[memory 19, may have got out:
-  0 to +5, so trust would be 0 to 5]`. It could be refused until the memory is uncovered instead.
+- Should a lie also be refused when its history is hidden, but the player can still tell that nobody
+  could catch the rival? That happens when each relative who might is either in the room, and would
+  catch the player first, or has already said that they can't check it. The owner's rule only counts
+  an uncovered history, so such a lie is accepted. Refusing it would give nothing away.
 
 ## Rules that must always hold
 1. A memory only persuades a relative who knew it before either claimant came home.
@@ -26,13 +26,17 @@
 13. A lie never changes what the true memory is worth to anyone.
 14. Rehearsing changes nothing. The season goes on just as it would have, with the same luck.
 15. A rehearsal never tells me anything that telling the memory straight afterward would contradict.
+16. A lie that's refused because the rival has the true memory, or because nobody is left to catch
+    him, could never have trapped him.
+17. What's hidden from me never decides whether a lie is refused, or why.
 
 ## Other rules
 - "Telling it twice" means twice to one relative, whichever claimant said it first. A new listener
   still counts the memory, with one more way out.
 - A relative who can't check a memory says so, and names no way out.
 - Not every season need be winnable. Rule 6 promises each relative a secret, and enough other
-  memories to reach 7 if the rival kept out of it. A season that can no longer be won plays on.
+  memories to reach 7 if the rival kept out of it. A season that can no longer be won plays on,
+  since a warning would give away what's hidden.
 - A relative's stock lines may exaggerate.
 - The relatives know the whole record, apart from what the rival has learned.
 - The player knows a memory's history up to 1967. The rest is shown after a dig, once either
@@ -51,8 +55,9 @@
 - Unless he falls for a lie, the rival says whatever would earn him most from those who haven't
   caught him, and stays silent if nothing would earn anything.
 - If a lie could be refused for several reasons, the first of these is given: the relative is
-  convinced, no lies are left, the memory has been lied about, or someone there is known to be able
-  to check it. A refused lie isn't used up, but one that's caught or goes nowhere is.
+  convinced, no lies are left, the memory has been lied about, someone there is known to be able to
+  check it, the rival is known to have it, or nobody is left to catch him. A refused lie isn't used
+  up, but one that's caught or goes nowhere is.
 - A relative catches a lie even if they have already heard the true memory. One who has caught the
   rival can still catch the player, and what that costs is never given back.
 - The rival repeats a lie in the episode in which it's planted, or never. If two rooms have as many

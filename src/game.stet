@@ -50,7 +50,12 @@ pub type AlreadyConvinced { pub relative: Relative }
 
 pub type DigRefusal = already_known | none_left
 
-pub type LieRefusal = none_left | already_told | would_be_caught(by: List<Relative>)
+pub type LieRefusal =
+  | none_left
+  | already_told
+  | would_be_caught(by: List<Relative>)
+  | rival_has_truth
+  | nobody_to_catch_him
 
 pub type Ending = embraced | divided | cast_out
 
@@ -316,7 +321,11 @@ pub fn Game.lie_refusal(self, memory: Int, gathering: Gathering) -> LieRefusal? 
   known = @recall(memory)
   if known.lie is not none { return :already_told }
   checkers = gathering.relatives.filter(relative => known.is_known_to(relative))
-  if checkers.is_empty() { none } else { :would_be_caught(checkers) }
+  if not checkers.is_empty() { return :would_be_caught(checkers) }
+  if known.shows_that_rival_has_it() { return :rival_has_truth }
+  has_catcher = @unconvinced()
+    .any(relative => known.might_be_known_to(relative) and not @standing(relative).has_caught_rival)
+  if has_catcher { none } else { :nobody_to_catch_him }
 }
 
 pub spec fn is_forbidden_lie(season: Game, move: Move) -> Bool {

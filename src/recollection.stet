@@ -80,6 +80,17 @@ pub fn Recollection.is_known_to(self, relative: Relative) -> Bool {
   shows_a_source(@passages, relative)
 }
 
+// Until the missing years are uncovered, anyone may have learned it in them.
+pub fn Recollection.might_be_known_to(self, relative: Relative) -> Bool {
+  not @is_complete or @is_known_to(relative)
+}
+
+// The rival has whatever he has said, and has read all that was published.
+pub fn Recollection.shows_that_rival_has_it(self) -> Bool {
+  @hearings.any(hearing => hearing.scene.speaker == :rival)
+    or @passages.any(passage => passage.to is :press(_))
+}
+
 // What the player can expect a relative to make of a memory. Unless it's sure, the verdict is the
 // best that the missing years could leave him.
 pub data Forecast { verdict: Verdict, certainty: Certainty }

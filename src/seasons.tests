@@ -1,7 +1,7 @@
 // Whole seasons, played by stand-ins who see only what a player sees.
 import random { Rng }
 import ./cast { Claimant, Gathering, Holder, Relative }
-import ./game { Conversation, Episode, Game, Move, Reaction }
+import ./game { Conversation, Episode, Game, LieRefusal, Move, Reaction }
 
 type Style =
   | careless  // says anything that the listener can check
@@ -210,21 +210,28 @@ fn Model.follow_lie(edit self, speaker: Claimant, memory: Int, reaction: Reactio
   expect reaction.standing.trust == @trust[Int(listener)]
 }
 
-fn Model.refuses_lie(self, gatherings: [Gathering], listener: Relative, memory: Int) -> Bool {
+fn Model.lie_refusal(self, gatherings: [Gathering], asked: Relative, memory: Int) -> LieRefusal? {
+  if @lied_about.size == 2 { return :none_left }
+  if @lied_about.has(memory) { return :already_told }
+
   account = @accounts[memory]
   known = if account.is_uncovered { account.checkers } else { account.early_checkers }
-  @lied_about.size == 2
-    or @lied_about.has(memory)
-    or gatherings.any(
-      room => room.relatives.has(listener) and room.relatives.any(each => known.has(each))
-    )
-    or account.was_said_by_rival
-    or account.published_in is some(year) and (account.is_uncovered or year < 1967)
-    or Relative.all.all(each => {
-      @is_convinced(each)
-        or @caught_him.has(each)
-        or account.is_uncovered and not account.checkers.has(each)
-    })
+  room = gatherings.first_where(each => each.relatives.has(asked)) else panic("they're at home")
+  catchers = room.relatives.filter(each => known.has(each))
+  if catchers.size > 0 { return :would_be_caught(catchers) }
+
+  if account.was_said_by_rival
+      or account.published_in is some(year) and (account.is_uncovered or year < 1967) {
+    return :rival_has_truth
+  }
+
+  is_hopeless = Relative.all.all(each => {
+    @is_convinced(each)
+      or @caught_him.has(each)
+      or account.is_uncovered and not account.checkers.has(each)
+  })
+
+  if is_hopeless { :nobody_to_catch_him } else { none }
 }
 
 // Returns where the rival should repeat the lie that the player has just told, if anywhere.
@@ -309,9 +316,9 @@ type Step =
   | dig_and_plant(Relative, MemoryIndex)
   | wait
 
-// Returns every reaction in the season.
-fn check_season(seed: u32, steps: [Step]) -> List<Reaction> {
-  var reactions = List<Reaction>()
+// Returns every reaction in the season, and why each lie that was refused was.
+fn check_season(seed: u32, steps: [Step]) -> (List<Reaction>, List<LieRefusal>) {
+  var reactions = List<Reaction>(), refusals = List<LieRefusal>()
   var season = Game.new(seed), model = Model.new(season), last_told = 0
   for step in steps {
     if season.ending() is not none { break }
@@ -335,8 +342,10 @@ fn check_season(seed: u32, steps: [Step]) -> List<Reaction> {
       continue
     }
 
-    if move is :plant(listener, memory) and model.refuses_lie(season.gatherings, listener, memory) {
-      expect season.play(move) fails game.LieRefusal(_)
+    if move is :plant(listener, memory)
+        and model.lie_refusal(season.gatherings, listener, memory) is some(refusal) {
+      expect season.play(move) fails LieRefusal(reason) and reason == refusal
+      refusals.push(refusal)
       continue
     }
 
@@ -374,7 +383,7 @@ fn check_season(seed: u32, steps: [Step]) -> List<Reaction> {
     }
   }
 
-  reactions
+  (reactions, refusals)
 }
 
 test "a whole season agrees with a plain account of the rules" (seed: u32, steps: [Step; 12]) {
@@ -386,18 +395,36 @@ test "so do seasons that are full of attempts to lie, in which every kind of cat
   var reactions = List<Reaction>()
   for seed in 0..300 {
     var rng = random.new(seed)
-    steps: List<Step> = List.filled_by(24, _ => match rng.below(5) {
+    steps: List<Step> = List.filled_by(24, _ => match rng.below(4) {
       0 => Step.plant(Relative.all[rng.below(5)], rng.below(24))
-      1 => Step.dig_and_plant(Relative.all[rng.below(5)], rng.below(24))
-      2 => Step.repeat(Relative.all[rng.below(5)])
+      1 => Step.repeat(Relative.all[rng.below(5)])
       else => Step.play_well
     })
 
-    reactions.extend(check_season(u32(seed), steps))
+    reactions.extend(check_season(u32(seed), steps).0)
   }
 
   expect reactions.any(each => each.response is :caught_you(_) and each.standing.has_caught_rival)
   expect reactions.any(each => each.response is :caught_him(_, 0))
   expect reactions.any(each => each.response is :caught_him(_, _) and each.standing.is_convinced())
   expect reactions.any(each => each.response is :has_caught_him)
+}
+
+test "so do seasons in which the player digs and lies late, and every kind of refusal comes up" {
+  set_time_limit(120s)
+  var refusals = List<LieRefusal>()
+  for seed in 0..200 {
+    var rng = random.new(seed)
+    steps: List<Step> = List.filled_by(24, i => if i < seed % 10 {
+      Step.play_well
+    } else {
+      Step.dig_and_plant(Relative.all[rng.below(5)], rng.below(24))
+    })
+
+    refusals.extend(check_season(u32(seed), steps).1)
+  }
+
+  expect refusals.has(:none_left) and refusals.has(:already_told)
+  expect refusals.has(:rival_has_truth) and refusals.has(:nobody_to_catch_him)
+  expect refusals.any(refusal => refusal is :would_be_caught(_))
 }

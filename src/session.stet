@@ -135,6 +135,8 @@ fn reason_not_to_lie(refusal: LieRefusal) -> Text {
     :none_left => "You have no lies left. Even a Vale has limits."
     :already_told => "You have already lied about that one, and can barely keep it straight."
     :would_be_caught(checkers) => "{names_of(checkers)} can check that one, and would catch you."
+    :rival_has_truth => "Your rival has the true one, and wouldn't fall for it."
+    :nobody_to_catch_him => "Nobody is left to catch him out on that one."
   }
 }
 

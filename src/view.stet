@@ -106,6 +106,7 @@ pub proof fn recollection_hides(
 pub proof fn view_hides(a: Game, b: Game) {
   require differ_only_in_hidden(a, b)
   claim View.new(a) == View.new(b)
+  claim doubters(a.memories) == doubters(b.memories)
 
   // Standings only depend on what has been said aloud, and each memory is recalled alike.
   prove every relative: Relative {
@@ -148,6 +149,12 @@ pub proof fn lie_refusal_hides(a: Game, b: Game, memory: Int, gathering: Gatheri
 
   view_hides(a, b)
   prove a.lies_left() == b.lies_left()
+  prove every relative: Relative {
+    is_wary(a.memories, relative) == is_wary(b.memories, relative)
+  }
+
+  prove a.unconvinced() == b.unconvinced()
+  prove a.recall(memory) == b.recall(memory)
 }
 
 // Nothing calls this. It proves that what's hidden doesn't decide whether a dig is refused, or why,
