@@ -312,10 +312,39 @@ pub spec fn forbids_lie(season: Game, memory: Int, gathering: Gathering) -> Bool
     }
 }
 
+// The rival lacks the true memory, and someone who will still listen to him can check it. This goes
+// by the whole record, including what's hidden.
+pub spec fn could_trap(memories: [Memory], memory: Int) -> Bool {
+  require 0 <= memory < memories.size
+
+  truth = memories[memory].testimony.trail
+  not truth.has_reached(:claimant(:rival)) and any relative: Relative {
+    truth.can_check(relative)
+      and not believes(memories, relative)
+      and not is_wary(memories, relative)
+  }
+}
+
 // Returns why the player can't lie about a memory to this room. It goes only by what he knows.
 pub fn Game.lie_refusal(self, memory: Int, gathering: Gathering) -> LieRefusal? {
   require 0 <= memory < @memories.size
   claim (result is not none) == forbids_lie(self, memory, gathering)
+
+  // A lie that's refused as hopeless could never have trapped the rival.
+  claim if result is some(:rival_has_truth | :nobody_to_catch_him) {
+    not could_trap(@memories, memory)
+  }
+
+  // What he's told is true, even of what's hidden.
+  spec truth = @memories[memory].testimony.trail
+  claim if result is some(:rival_has_truth) { truth.has_reached(:claimant(:rival)) }
+  claim if result is some(:nobody_to_catch_him) {
+    every relative: Relative {
+      if truth.can_check(relative) {
+        believes(@memories, relative) or is_wary(@memories, relative)
+      }
+    }
+  }
 
   if @lies_left() <= 0 { return :none_left }
   known = @recall(memory)
@@ -458,6 +487,9 @@ fn Game.play_rival(edit self, your_move: Move) -> Conversation? {
       and @memories[memory].testimony.lie_informer is not none
   }
 
+  // He only falls for a lie that could trap him.
+  claim if result is some(talk) and talk.is_lie { could_trap(old @memories, talk.memory) }
+
   // His turn leaves the trust of those who have caught him just where it was.
   claim every relative: Relative {
     if is_wary(old @memories, relative) {
@@ -468,6 +500,10 @@ fn Game.play_rival(edit self, your_move: Move) -> Conversation? {
   // Anyone whom the player has just convinced walks out on him.
   var audiences = List<Gathering>()
   for gathering in @gatherings {
+    invariant every audience in audiences {
+      every relative in audience.relatives { not believes(@memories, relative) }
+    }
+
     relatives = gathering.relatives.filter(relative => not @is_convinced(relative))
     audiences.push(Gathering { ..gathering, relatives })
   }
@@ -479,6 +515,8 @@ fn Game.play_rival(edit self, your_move: Move) -> Conversation? {
       and @memories[memory].testimony.lie_informer is not none
       and rival.choose_room_for_lie(@memories[memory].testimony.trail, audiences, wary)
         is some(gathering) {
+    prove every relative: Relative { wary.has(relative) == is_wary(@memories, relative) }
+    prove could_trap(@memories, memory)
     return @repeat_lie(memory, gathering)
   }
 

@@ -2,7 +2,7 @@
 import random { Rng }
 import ./cast { Gathering, Holder, Outsider, Relative }
 import ./past { Memory }
-import ./trail { Trail }
+import ./trail { Trail, was_published }
 
 // Before he turns up, he reads all that was published, pays one outsider, and steals one
 // relative's papers.
@@ -13,6 +13,8 @@ pub fn Homework.covers(self, holder: Holder) -> Bool {
 }
 
 pub fn Homework.study(self, edit record: Trail) {
+  claim if was_published(record.passages) { record.has_reached(:claimant(:rival)) }
+
   source = record.ways().first_where(way => @covers(way)) else return
   record.pass(source, :claimant(:rival), :year(past.homecoming_year))
 }
@@ -119,6 +121,12 @@ pub fn choose_room_for_lie(truth: Trail, gatherings: [Gathering], wary: [Relativ
   claim (result is none)
     == (truth.has_reached(:claimant(:rival))
       or every gathering in gatherings { catchers(truth, gathering, wary) == 0 })
+
+  // Someone in the room that he picks will catch him.
+  claim if result is some(chosen) {
+    gatherings.has(chosen)
+      and any listener in chosen.relatives { truth.can_check(listener) and not wary.has(listener) }
+  }
 
   // No room has more to catch him, and each that's listed before it has fewer.
   claim if result is some(chosen) {

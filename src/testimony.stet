@@ -1,6 +1,6 @@
 // What happens when a claimant offers a detail aloud, and how each relative judges it.
 import ./cast { Claimant, Gathering, Holder, Outsider, Relative, Scene, is_exposed }
-import ./trail { Passage, Trail, When, is_source, was_secret_until }
+import ./trail { Passage, Trail, When, is_source, was_published, was_secret_until }
 
 pub type Verdict = cannot_check | heard_before(Scene) | doubtful(ways: List<Holder>) | certain
 
@@ -79,6 +79,8 @@ pub type Testimony {
   }
   // Whoever has said it had received it.
   claim every hearing in @hearings { @trail.has_reached(:claimant(hearing.scene.speaker)) }
+  // If it was published, the rival has read it.
+  claim if was_published(@trail.passages) { @trail.has_reached(:claimant(:rival)) }
   // It has never made anyone certain of the rival.
   claim every hearing in @hearings {
     if hearing.verdict is :certain { hearing.scene.speaker == :you }
@@ -104,7 +106,11 @@ pub type Testimony {
   // Whoever carried it to him was there when the player told it.
   claim if @lie_informer is some(informer) { @lie is some(lie) and lie.gathering.has(informer) }
 
-pub fn Testimony.new(trail: Trail) -> Testimony { Testimony { trail } }
+pub fn Testimony.new(trail: Trail) -> Testimony {
+  proved require if was_published(trail.passages) { trail.has_reached(:claimant(:rival)) }
+
+  Testimony { trail }
+}
 
 // Returns what this relative would make of the detail if it were said now.
 pub fn Testimony.verdict(self, listener: Relative) -> Verdict {

@@ -30,6 +30,10 @@ pub fn Trail.has_reached(self, holder: Holder) -> Bool {
   @passages.any(passage => passage.to == holder)
 }
 
+pub spec fn was_published(passages: [Passage]) -> Bool {
+  any passage in passages { passage.to is :press(_) }
+}
+
 // The detail had no way out until it was said in this scene.
 pub spec fn was_secret_until(passages: [Passage], scene: Scene) -> Bool {
   any i in 0..passages.size {
