@@ -54,8 +54,15 @@ The mirror only knows what you do. Without the dig, you get a range:
 
 ### Lies
 You can trap your rival with two lies a season, about different memories. A lie is refused, at no
-cost, if the history that you know shows that someone in the room can check the memory. If someone
-can and you didn't know, they catch you and lose 3 trust, and the lie goes no further.
+cost, if you know one of these:
+- Someone in the room can check the memory.
+- Your rival has the true one, because he has said it aloud or it was published. He has read all
+  that was published.
+- Nobody is left to catch him. Each relative is convinced, or has caught him, or is shown by the
+  memory's uncovered history to be unable to check it.
+
+A lie that's only hopeless for a hidden reason is accepted. If someone in the room can check the
+memory and you didn't know, they catch you and lose 3 trust, and the lie goes no further.
 
 Otherwise it may reach your rival, with the same luck as a secret. He falls for it unless he has the
 true memory, or nobody is left to catch him. In place of his move, he says it in the room with the
@@ -105,7 +112,11 @@ Trust and the season (src/game.stet, src/past.stet and src/session.stet):
 
 Lies (src/testimony.stet and src/game.stet):
 - A lie is refused just when the relative is convinced, you have told two, you have lied about that
-  memory already, or the history that you know shows that someone in the room can check it.
+  memory already, or you know one of the three things that are listed under "Lies" above. Which
+  reason is given, when there are several, is only tested.
+- Your rival has every memory that was published.
+- A lie that's refused as hopeless could never have trapped him. He really has the true memory, or
+  all who can check it are convinced or have caught him, and he never repeats such a lie.
 - Only a relative who can check the memory catches a lie, and they have a true source for it.
   Everyone who hears your lie and can check the memory does catch you.
 - Your rival only repeats a lie in the episode in which you told it, and only if nobody caught you
@@ -149,8 +160,8 @@ known to be winnable.
 
 ## What's only tested
 - The record, the ways out and the points. Whole seasons are compared with a plain model, which also
-  covers lies: that everyone in the room hears one, who catches the rival, and how much trust each
-  catch is said to give back.
+  covers lies: why one is refused, that everyone in the room hears one, who catches the rival, and
+  how much trust each catch is said to give back.
 - What a rehearsal prints. At each moment of 20 seasons, every memory is rehearsed for every
   relative, and the lines are compared with those that telling it prints.
 - That a lie reaches the rival with the same luck as a secret, and that a season with no lie plays

@@ -25,7 +25,8 @@ pub fn opening(edit out: Page, seed: u32) {
     Tell them things that no stranger could know. But secrets have got out while you were away,
     and anything that you say aloud may reach your rival. So may a lie. You can "plant"
     {game.lie_allowance} lies, and whoever catches him repeating one never believes him again. Just
-    don't tell one to someone who knows better.
+    don't tell one to someone who knows better. He has read all that was published, and a lie is
+    refused if you know that he has the true memory, or that nobody is left to catch him.
     """)
   out.line()
   out.paragraph("""
@@ -92,6 +93,13 @@ pub fn help(edit out: Page) {
     the most will catch him. Each of them gets back all the trust that he has taken, and nothing he
     says moves them again. A true memory that he says to them still counts as heard, and as a way
     out.
+    """)
+  out.line()
+  out.paragraph("""
+    He has read all that was published. So a lie is also refused, at no cost, if you know that the
+    memory was published, or he has said it aloud. It's refused too if nobody is left to catch him,
+    because each relative is convinced, has caught him, or is shown by its uncovered history to be
+    unable to check it.
     """)
   out.line()
   out.paragraph("""

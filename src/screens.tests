@@ -49,6 +49,14 @@ test "the opening and the help explain lies" {
   expect rules.contains("costs 3 trust") and rules.contains("gets back all the trust")
 }
 
+test "the opening and the help say when a lie is hopeless" {
+  for lines in [shown((edit out) => opening(edit out, 1)), shown((edit out) => help(edit out))] {
+    text = lines.join(" ")
+    expect text.contains("He has read all that was published")
+    expect text.contains("refused") and text.contains("nobody is left to catch him")
+  }
+}
+
 test "the opening and the help explain rehearsing" {
   expect shown((edit out) => opening(edit out, 1)).join(" ").contains("\"rehearse augusta\"")
 
