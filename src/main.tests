@@ -14,6 +14,20 @@ test "it answers each line as it arrives" with scenarios {
   })
 }
 
+test "only the whole word quit leaves, in capitals or not" with scenarios {
+  with_game(() => {
+    process = start_command("--seed 1")
+    process.type_text("q\nqu\nQUI\nlook\n")
+    expect becomes_true(1s, () => process.stdout().count("=== EPISODE 1 OF 12") == 2)
+    expect process.stdout().count("\nTo leave the show for good, type \"quit\" in full.\n") == 3
+
+    process.type_text("QUIT\n")
+    expect process.wait_for_exit(1s) == 0
+    expect process.stdout()
+      .ends_with("You drive off along the cliff road. They never find the body.\n")
+  })
+}
+
 test "a fresh season can be replayed from its number" with scenarios {
   with_game(() => {
     input = "memories\ntell a 1\ntell b 2\n"
