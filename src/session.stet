@@ -51,6 +51,9 @@ pub fn Session.respond(edit self, line: Str, edit out: Page) {
     }
   }
 
+  // Nothing is saved, so only the whole word leaves a season that isn't over.
+  claim @has_quit == (line.lower_ascii().words().list() is ["quit"])
+
   command = commands.parse(line, @season.memories.size) catch mistake {
     out.paragraph(advice(mistake, @season.memories.size))
     return
