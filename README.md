@@ -29,6 +29,7 @@ In season 1, `tell augusta 19` begins:
 | `family`, `look`, `help`, `quit` | see who gossips, who is where and the rules, or leave |
 
 Words can be shortened, as in `t a 19`. `r` and `re` mean `recall`, and `reh` means `rehearse`.
+Only `quit` has to be typed in full, since nothing is saved.
 
 A memory moves a relative who witnessed it or learned of it before you came home, and only the
 first time that they hear it. A *secret*, which has no way out to a stranger, earns 5 trust. With
@@ -109,6 +110,7 @@ Trust and the season (src/game.stet, src/past.stet and src/session.stet):
 - You can always wait, or tell a memory to a relative who isn't convinced. That takes one episode,
   and so does a lie that isn't refused.
 - A mistake, a lookup or a refused move changes nothing, and a dig takes no episode.
+- A line that you type quits just when it's the whole word `quit`, in capitals or not.
 
 Lies (src/testimony.stet and src/game.stet):
 - A lie is refused just when the relative is convinced, you have told two, you have lied about that

@@ -13,7 +13,7 @@ pub type Command =
   | help
   | quit
 
-pub type Mistake = unknown_verb | unknown_relative | unknown_memory | usage(Verb)
+pub type Mistake = unknown_verb | unknown_relative | unknown_memory | usage(Verb) | shortened_quit
 
 // A shortened word means the first verb that it fits.
 pub table Verb | usage: Str {
@@ -30,8 +30,8 @@ pub table Verb | usage: Str {
   quit         | "quit"
 }
 
-// Any word can be shortened. A blank line looks around. Memories are numbered from 1 for the
-// player, and from 0 in the result.
+// Any word but "quit" can be shortened. A blank line looks around. Memories are numbered from 1 for
+// the player, and from 0 in the result.
 pub fn parse(line: Str, memory_count: Size) -> Command {
   claim if succeeds
       and result is :play(:tell(_, memory) | :plant(_, memory))
@@ -60,7 +60,7 @@ pub fn parse(line: Str, memory_count: Size) -> Command {
     (:memories, [name]) => :memories(parse_relative(name))
     (:look, []) => :look
     (:help, _) => :help
-    (:quit, []) => :quit
+    (:quit, []) => if first == verb.name { :quit } else { fail Mistake.shortened_quit }
     else => fail Mistake.usage(verb)
   }
 }

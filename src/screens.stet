@@ -31,7 +31,8 @@ pub fn opening(edit out: Page, seed: u32) {
   out.line()
   out.paragraph("""
     Try "family" and "memories augusta". Then "dig" into a memory, or "tell augusta" one, by its
-    number. You can "rehearse augusta" one first. "help" has the rules.
+    number. You can "rehearse augusta" one first. "help" has the rules. To leave, type
+    "quit" in full.
     """)
 }
 
@@ -51,12 +52,12 @@ const command_help: List<(Text, Text)> = [
   ("memories [NAME]", "List your memories, or those that could move one relative."),
   ("family", "Remember who can keep a secret."),
   ("look", "See who is where."),
-  ("quit", "Leave the show."),
+  ("quit", "Leave the show for good. Type it in full."),
 ]
 
 pub fn help(edit out: Page) {
   for (usage, meaning) in command_help { out.paragraph(meaning, label: "  " + usage.pad_end(17)) }
-  out.paragraph("Words can be shortened, so \"t a 3\" tells Augusta memory 3.", label: "  ")
+  out.paragraph("Other words can be shortened, so \"t a 3\" tells Augusta memory 3.", label: "  ")
   out.line()
   out.paragraph("""
     A memory moves only a relative who witnessed it or learned of it before you came home, and

@@ -63,3 +63,9 @@ test "the opening and the help explain rehearsing" {
   rules = shown((edit out) => help(edit out)).join(" ")
   expect rules.contains("rehearse NAME N") and rules.contains("it may only give a range")
 }
+
+test "the opening and the help say to type quit in full" {
+  expect shown((edit out) => opening(edit out, 1)).join(" ").contains("type \"quit\" in full")
+  expect shown((edit out) => help(edit out))
+    .any(line => line.starts_with("  quit ") and line.contains("in full"))
+}

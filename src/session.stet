@@ -81,6 +81,7 @@ fn advice(mistake: Mistake, memory_count: Int) -> Text {
     :unknown_relative => "Your relatives are {names_of(Relative.all)}."
     :unknown_memory => "Your memories are numbered from 1 to {memory_count}."
     :usage(verb) => "That line goes: {verb.usage}"
+    :shortened_quit => "To leave the show for good, type \"quit\" in full."
   }
 }
 

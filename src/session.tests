@@ -36,6 +36,8 @@ test "mistakes and lookups leave the season as it was" {
     "plant a 25",
     "plant a 19",
     "wait 2",
+    "q",
+    "quit now",
   )
   expect show.answer(line) != ""
   expect show.season.memories == before.memories and show.season.gatherings == before.gatherings
