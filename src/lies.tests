@@ -234,6 +234,22 @@ test "catching him can convince a relative, even one who has heard the true memo
   expect show.season.episode == 7 and show.season.lies_left() == 1
 }
 
+test "a relative who is convinced by a trap doesn't greet the player, who is elsewhere" {
+  var show = season_after(["t a 6", "t c 24", "t d 7"], seed: 5609)
+  text = ask(edit show, "plant c 12")
+  after_tally = text.cut_text("[lie 12, caught him: +6, so trust is 10] ").1 else ""
+  expect after_tally.starts_with("Delphine ") and after_tally.contains(" Delphine is CONVINCED.")
+  expect not text.contains("slaps you")
+}
+
+test "one whom he convinces himself does greet him" {
+  var show = season_after(["tell a 19"])
+  expect ask(edit show, "tell a 17").contains(
+    "Augusta rises from the wheelchair that she has never needed. \"Dorian. You are late.\" "
+      + "Augusta is CONVINCED."
+  )
+}
+
 test "the ending traces a lie that he repeated" {
   var show = season_after(["plant blanche 19"])
   expect wait_to_the_end(edit show).contains(
