@@ -167,6 +167,16 @@ fn check_replies(before: Game, show: Session, claimant: Claimant, text: Str) {
   expect text.count("[memory ") == count
 }
 
+// A relative only greets the player in his own scene, and does so just when he convinces them.
+fn check_greetings(yours: Str, rivals: Str) {
+  for relative in Relative.all {
+    greeting = part_of(relative).convinced
+    news = "{relative.title} is CONVINCED."
+    expect yours.contains("] {greeting} {news}") == yours.contains(news)
+    expect not rivals.contains(greeting)
+  }
+}
+
 // Plays a season, and returns the narration of the player's scenes and of the rival's.
 fn play_and_check(seed: u32) -> (Text, Text) {
   var opening = Page.new(), rng = random.new(seed), yours = "", rivals = ""
@@ -181,6 +191,7 @@ fn play_and_check(seed: u32) -> (Text, Text) {
     (first, some(second)) = text.cut_text("MEANWHILE") else panic("the rival has a turn")
     check_replies(before, show, :you, first)
     check_replies(before, show, :rival, second.cut_text("===").0)
+    check_greetings(first, second)
     yours.add(first)
     rivals.add(second.cut_text("===").0)
   }
@@ -221,6 +232,7 @@ test "those replies include every kind of objection, to both claimants" {
   }
 
   expect yours.contains("I could name") and yours.contains("no way out")
+  expect yours.contains("is CONVINCED.") and rivals.contains("is CONVINCED.")
   expect yours.contains("told me in") and rivals.contains("told me in")
   for relative in Relative.all {
     part = part_of(relative)
