@@ -62,7 +62,8 @@
   rival can still catch the player, and what that costs is never given back.
 - The rival repeats a lie in the episode in which it's planted, or never. If two rooms have as many
   relatives to catch him, he takes the one that the house lists first.
-- A trap can convince a relative, but never wins the season on the spot.
+- A trap can convince a relative, but never wins the season on the spot. Each has their own line for
+  that, in which the player is elsewhere.
 - A relative who has caught the rival gives the same answer to all that he says later, whether it's
   true or false, and whether or not they can check it.
 - `recall` shows a lie and who heard the player tell it, but never whether it reached the rival.

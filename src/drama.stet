@@ -58,10 +58,10 @@ fn conversation(
     )
     speech(edit out, "", "[{tally(speaker, talk, reaction)}]")
     if reaction.standing.is_convinced() {
+      part = part_of(reaction.listener)
+      outburst = if speaker == :you { part.convinced } else { part.convinced_by_trap }
       out.line()
-      out.paragraph(
-        "{part_of(reaction.listener).convinced} {reaction.listener.title} is CONVINCED."
-      )
+      out.paragraph("{outburst} {reaction.listener.title} is CONVINCED.")
       if reaction != talk.reactions[talk.reactions.size - 1] { out.line() }
     }
   }

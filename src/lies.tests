@@ -237,8 +237,11 @@ test "catching him can convince a relative, even one who has heard the true memo
 test "a relative who is convinced by a trap doesn't greet the player, who is elsewhere" {
   var show = season_after(["t a 6", "t c 24", "t d 7"], seed: 5609)
   text = ask(edit show, "plant c 12")
-  after_tally = text.cut_text("[lie 12, caught him: +6, so trust is 10] ").1 else ""
-  expect after_tally.starts_with("Delphine ") and after_tally.contains(" Delphine is CONVINCED.")
+  expect text.contains(
+    "[lie 12, caught him: +6, so trust is 10] Delphine returns his roses, vase first, and runs off "
+      + "to look for you in slow motion. \"Wait for me, Dorian, wherever you are!\" "
+      + "Delphine is CONVINCED."
+  )
   expect not text.contains("slaps you")
 }
 

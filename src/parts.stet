@@ -16,6 +16,8 @@ pub data Part {
   // This answers all that the rival says once they have caught him.
   has_caught_him: Text,
   convinced: Text,
+  // This is played in the rival's scene, so the player has to be elsewhere.
+  convinced_by_trap: Text,
 }
 
 pub fn part_of(relative: Relative) -> Part {
@@ -35,6 +37,7 @@ pub fn part_of(relative: Relative) -> Part {
       caught_him: "Wrong. Somebody count the spoons, and then count this man's fingers.",
       has_caught_him: "I have turned off my hearing aid. Do go on.",
       convinced: "Augusta rises from the wheelchair that she has never needed. \"Dorian. You are late.\"",
+      convinced_by_trap: "Augusta drives her wheelchair over his foot, and rings for a servant. \"Find my real grandson, wherever he is loitering, and tell him that he may stay.\"",
     }
     :blanche => Part {
       sketch: "Your aunt. She tells the help everything, and will tell your rival too.",
@@ -51,6 +54,7 @@ pub fn part_of(relative: Relative) -> Part {
       caught_him: "A fraud! In our house! Oh, this is the happiest day of my life!",
       has_caught_him: "Save it, darling. I only stay to describe you to people later.",
       convinced: "Blanche cries \"It's Dorian!\", checks where the sofa is, and faints onto it.",
+      convinced_by_trap: "Blanche shrieks \"Then the real one is somewhere else!\", and gallops off to find you, by way of every telephone in the house.",
     }
     :conrad => Part {
       sketch: "Your brother. He has debts, and sells what he knows to whoever is buying.",
@@ -67,6 +71,7 @@ pub fn part_of(relative: Relative) -> Part {
       caught_him: "Whatever you paid for that one, pal, you were robbed.",
       has_caught_him: "I'm not buying, and I'll buy anything.",
       convinced: "Conrad hurls his glass at the nearest wall. \"Damn you, Dorian. I missed you.\"",
+      convinced_by_trap: "Conrad pours a drink for his real brother, remembers that you aren't here, and loyally drinks it for you.",
     }
     :delphine => Part {
       sketch: "Your fiancee, now your stepmother. She says little, and writes it all down.",
@@ -83,6 +88,7 @@ pub fn part_of(relative: Relative) -> Part {
       caught_him: "That is not how it was. And to think that I nearly swooned at you.",
       has_caught_him: "I am gazing at the horizon until you have finished.",
       convinced: "Delphine slaps you, weeps, and slaps you again. \"Twenty years, Dorian!\"",
+      convinced_by_trap: "Delphine returns his roses, vase first, and runs off to look for you in slow motion. \"Wait for me, Dorian, wherever you are!\"",
     }
     :everett => Part {
       sketch: "Your cousin, a minister. He confides in the whole family, and means well.",
@@ -99,6 +105,7 @@ pub fn part_of(relative: Relative) -> Part {
       caught_him: "Get thee behind me, whoever thou art. That is not what happened.",
       has_caught_him: "I have forgiven you, which means that I needn't listen.",
       convinced: "Everett drops to his knees. \"The prodigal! Somebody find me a calf!\"",
+      convinced_by_trap: "Everett turns pale. \"And I nearly gave this one the calf!\" He hitches up his cassock, and goes out to seek you in the highways and hedges.",
     }
   }
 }

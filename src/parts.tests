@@ -2,8 +2,8 @@ test "each relative has their own lines about lies" {
   var lines = Set<Text>()
   for relative in Relative.all {
     part = part_of(relative)
-    lines.extend([part.caught_you, part.caught_him, part.has_caught_him])
+    lines.extend([part.caught_you, part.caught_him, part.has_caught_him, part.convinced_by_trap])
   }
 
-  expect lines.size == 15
+  expect lines.size == 20
 }

@@ -167,13 +167,15 @@ fn check_replies(before: Game, show: Session, claimant: Claimant, text: Str) {
   expect text.count("[memory ") == count
 }
 
-// A relative only greets the player in his own scene, and does so just when he convinces them.
+// A relative only greets the player in his own scene, and does so just when he convinces them. One
+// who is convinced in the rival's has another line.
 fn check_greetings(yours: Str, rivals: Str) {
   for relative in Relative.all {
-    greeting = part_of(relative).convinced
+    part = part_of(relative)
     news = "{relative.title} is CONVINCED."
-    expect yours.contains("] {greeting} {news}") == yours.contains(news)
-    expect not rivals.contains(greeting)
+    expect yours.contains("] {part.convinced} {news}") == yours.contains(news)
+    expect rivals.contains("] {part.convinced_by_trap} {news}") == rivals.contains(news)
+    expect not rivals.contains(part.convinced)
   }
 }
 
