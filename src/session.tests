@@ -76,6 +76,16 @@ test "whatever is typed, the answer is plain lines that fit" (seed: u32, lines: 
   }
 }
 
+test "the rival waits for the player to leave a room before he speaks in it" {
+  var show = start(1)
+  expect show.answer("tell augusta 19")
+    .contains("\nAS YOU LEAVE, the other Dorian corners Augusta and Everett in the library.\n")
+
+  show = start(1)
+  expect show.answer(each("wait", "tell b 5"))
+    .contains("\nMEANWHILE, the other Dorian corners Augusta and Everett in the library.\n")
+}
+
 test "digging reveals a memory's missing years, and takes no episode" {
   var show = start(1)
   leaky = show.season.memories.find_where(memory => {
