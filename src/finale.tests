@@ -1,4 +1,5 @@
 import random
+import ./lies { scenes }
 import ./seasons { erratic_line }
 import ./session { Session }
 
@@ -29,9 +30,7 @@ test "every ending shows the whole route of each memory that the rival used" {
     while not show.is_over() {
       out = Page.new()
       show.respond(erratic_line(show.season, edit rng), edit out)
-      scenes =
-        out.lines.join(" ").words().list().join(" ").cut_text("===").0.cut_text("MEANWHILE").1
-      repeated.add(scenes else "")
+      repeated.add(scenes(out.lines.join(" ").words().list().join(" ")).1)
     }
 
     endings.add(show.season.ending() else panic("nobody quit"))

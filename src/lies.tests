@@ -27,6 +27,14 @@ pub fn tallies(text: Str) -> List<Text> {
   text.split('[').list()[1..].map(part => "{part.cut(']').0}")
 }
 
+// Splits an answer into the player's scene and the rival's turn, if he had one. It leaves out the
+// screen that follows them.
+pub fn scenes(text: Str) -> (Str, Str) {
+  story = text.cut_text("===").0
+  at = story.find_bytes("MEANWHILE, ") else story.find_bytes("AS YOU LEAVE, ") else story.size
+  (story[..at], story[at..])
+}
+
 test "a season with no lie in it has the tallies that it always had" {
   var show = season_after([]), text = ""
   for words in ["a 19", "b 4", "c 5", "d 8", "b 3", "d 16", "d 1"] {

@@ -1,6 +1,6 @@
 // Rehearsals, as the player sees them. The single cases are played in season 1.
 import random
-import ./lies { ask, season_after, tallies }
+import ./lies { ask, scenes, season_after, tallies }
 import ./page { Page }
 import ./seasons { erratic_line }
 import ./session { Session }
@@ -179,7 +179,7 @@ fn check_rehearsal(edit show: Session, asked: Relative, number: Int) -> Text {
   is_uncovered = not ask(edit show, "recall {number}").contains("You don't know")
   rehearsed = ask(edit show, "rehearse {asked.name} {number}")
   var trial = copy show
-  told = "{ask(edit trial, "tell {asked.name} {number}").cut_text("MEANWHILE").0}"
+  told = "{scenes(ask(edit trial, "tell {asked.name} {number}")).0}"
   if told.contains("is already convinced") {
     expect rehearsed == told
     return rehearsed

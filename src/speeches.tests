@@ -1,8 +1,9 @@
 // What the relatives say over whole seasons, checked against the record. The expected words are
 // worked out here, without the game's verdicts or its wording.
 import random
-import ./cast { Claimant, Holder, Relative, Scene }
+import ./cast { Claimant, Holder, Relative, Room, Scene }
 import ./game { Game }
+import ./lies { scenes }
 import ./page { Page }
 import ./parts { part_of }
 import ./seasons { erratic_line }
@@ -179,6 +180,21 @@ fn check_greetings(yours: Str, rivals: Str) {
   }
 }
 
+// Returns the room that's named before the claimant's first speech, if he made one.
+fn room_of(scene: Str, label: Str) -> Room? {
+  (setting, some(_)) = scene.cut_text(". {label} ") else return none
+  Room.all.first_where(room => setting.contains(room.place)) else panic("a scene has a room")
+}
+
+// The claimants are never in one room at once, and otherwise their scenes run side by side.
+fn check_whereabouts(yours: Str, rivals: Str) {
+  if room_of(yours, "YOU") is some(room) and room_of(rivals, "RIVAL") == room {
+    expect rivals.starts_with("AS YOU LEAVE, the other Dorian corners ")
+  } else {
+    expect rivals.starts_with("MEANWHILE, the other Dorian ")
+  }
+}
+
 // Plays a season, and returns the narration of the player's scenes and of the rival's.
 fn play_and_check(seed: u32) -> (Text, Text) {
   var opening = Page.new(), rng = random.new(seed), yours = "", rivals = ""
@@ -190,12 +206,13 @@ fn play_and_check(seed: u32) -> (Text, Text) {
     if show.season.episode == before.episode { continue }
 
     text = out.lines.join(" ").words().list().join(" ")
-    (first, some(second)) = text.cut_text("MEANWHILE") else panic("the rival has a turn")
+    (first, second) = scenes(text)
     check_replies(before, show, :you, first)
-    check_replies(before, show, :rival, second.cut_text("===").0)
+    check_replies(before, show, :rival, second)
     check_greetings(first, second)
+    check_whereabouts(first, second)
     yours.add(first)
-    rivals.add(second.cut_text("===").0)
+    rivals.add(second)
   }
 
   (yours, rivals)
@@ -235,6 +252,7 @@ test "those replies include every kind of objection, to both claimants" {
 
   expect yours.contains("I could name") and yours.contains("no way out")
   expect yours.contains("is CONVINCED.") and rivals.contains("is CONVINCED.")
+  expect rivals.contains("AS YOU LEAVE")
   expect yours.contains("told me in") and rivals.contains("told me in")
   for relative in Relative.all {
     part = part_of(relative)
