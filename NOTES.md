@@ -54,6 +54,8 @@
   Conrad, 70% for an outsider and 80% for Blanche.
 - Unless he falls for a lie, the rival says whatever would earn him most from those who haven't
   caught him, and stays silent if nothing would earn anything.
+- The rival's scene begins "AS YOU LEAVE," if it's in the room where the player has just spoken.
+  Every other turn of his begins "MEANWHILE,".
 - If a lie could be refused for several reasons, the first of these is given: the relative is
   convinced, no lies are left, the memory has been lied about, someone there is known to be able to
   check it, the rival is known to have it, or nobody is left to catch him. A refused lie isn't used

@@ -28,7 +28,9 @@ pub fn narrate(edit out: Page, memories: [KnownMemory], number: Int, episode: Ep
 
   out.line()
   if episode.rivals is some(talk) {
-    out.paragraph("MEANWHILE, the other Dorian corners {company(talk.gathering)}.")
+    is_same_room = episode.yours?.gathering.room == talk.gathering.room
+    when = if is_same_room { "AS YOU LEAVE" } else { "MEANWHILE" }
+    out.paragraph("{when}, the other Dorian corners {company(talk.gathering)}.")
     conversation(edit out, memories[talk.memory], number, :rival, talk)
   } else {
     out.paragraph("MEANWHILE, {idle_rival[number % idle_rival.size]}")
