@@ -1,5 +1,6 @@
 import random
 import ./commands { Verb }
+import ./lies { ask, scenes, season_after }
 import ./seasons { erratic_line }
 import ./worlds { Rewrite, other_world }
 
@@ -84,6 +85,27 @@ test "the rival waits for the player to leave a room before he speaks in it" {
   show = start(1)
   expect show.answer(each("wait", "tell b 5"))
     .contains("\nMEANWHILE, the other Dorian corners Augusta and Everett in the library.\n")
+}
+
+test "Augusta doesn't say how long she has known what she was told last year" {
+  var show = season_after(["wait", "wait"], seed: 14)
+  text = scenes(ask(edit show, "tell augusta 4")).0
+  expect ask(edit show, "recall 4").contains("told Augusta in 1986.")
+  expect text.contains("[memory 4, no way out: +5, so trust is 3]") and not text.contains("years")
+}
+
+test "Conrad doesn't call it news when he has just heard it" {
+  var show = season_after(["tell c 19"])
+  text = scenes(ask(edit show, "tell c 19")).0
+  expect text.contains("[memory 19, can't check it: ") and not text.lower_ascii().contains("news")
+}
+
+test "a rival who has spoken ten times isn't said to have had nothing yet" {
+  var show = start(1)
+  for episode in 1..=12 {
+    turn = scenes(ask(edit show, "wait")).1
+    expect turn.contains(" corners ") == (episode <= 10) and not turn.contains("Nothing yet")
+  }
 }
 
 test "digging reveals a memory's missing years, and takes no episode" {
