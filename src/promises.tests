@@ -3,22 +3,23 @@
 import random
 import ./cast { Relative }
 import ./game { Game }
+import ./lies { ask, scenes }
 import ./page { Page }
 import ./screens
 import ./seasons { erratic_line }
 import ./session { Session }
 import ./view { View }
 
-// Returns the season as it stood before each line of an erratic player's.
-fn moments(seed: u32) -> List<Game> {
-  var out = Page.new(), rng = random.new(seed), seasons = List<Game>()
+// Returns the season as it stood before each line of an erratic player's, and that line's answer.
+fn moments(seed: u32) -> List<(Game, Text)> {
+  var out = Page.new(), rng = random.new(seed), played = List<(Game, Text)>()
   var show = Session.new(seed, edit out)
   while not show.is_over() {
-    seasons.push(show.season)
-    show.respond(erratic_line(show.season, edit rng), edit out)
+    before = show.season
+    played.push((before, ask(edit show, erratic_line(before, edit rng))))
   }
 
-  seasons
+  played
 }
 
 // Returns the screen with each run of spaces and line breaks as one space.
@@ -29,7 +30,7 @@ fn shown(draw: fn(edit Page)) -> Text {
 }
 
 test "a memory is only called unspoken if nobody but its witnesses has it" (seed: u32) {
-  for season in moments(seed) {
+  for (season, _) in moments(seed) {
     for i, memory in season.memories {
       var after_dig = copy season
       if after_dig.digs_left() > 0 and not after_dig.recall(i).is_complete { after_dig.dig(i) }
@@ -54,7 +55,7 @@ fn earnings(season: Game, relative: Relative, memory: Int) -> Int {
 }
 
 test "a memory is offered for a relative just when telling it could move them" (seed: u32) {
-  for season in moments(seed) {
+  for (season, _) in moments(seed) {
     view = View.new(season)
     lists = Relative.all.map(each => shown((edit out) => screens.memories(edit out, view, each)))
     for i, memory in season.memories {
@@ -71,6 +72,59 @@ test "a memory is offered for a relative just when telling it could move them" (
         expect is_offered == (points > 0)
         if is_offered { expect history.contains("(worth {points})") }
       }
+    }
+  }
+}
+
+fn says_any(text: Str, words: [Str]) -> Bool {
+  text.lower_ascii().split_in(ascii_set(" ,.?!")).any(word => words.has(word))
+}
+
+// Returns each of a relative's speeches that ends in a tally with this reason, and its memory.
+fn replies(text: Str, name: Str, reason: Str) -> List<(Text, Int)> {
+  var found = List<(Text, Int)>()
+  for rest in text.split_text(" {name} ").list()[1..] {
+    (speech, some(tally)) = rest.cut('[') else panic("a speech has a tally")
+    (subject, some(grounds)) = tally.cut_text(", ") else panic("a tally has a reason")
+    number = subject.cut(' ').1?.to_int() else panic("a tally names a memory")
+    if grounds.starts_with(reason) { found.push((speech, number - 1)) }
+  }
+
+  found
+}
+
+// It's rare for these lines to meet a record that contradicts them, so a few seasons aren't enough.
+fn many_moments() -> List<(Game, Text)> { List.filled_by(200, seed => moments(u32(seed))).join([]) }
+
+test "Augusta only speaks of years if she has had the secret since the player left" {
+  set_time_limit(120s)
+  for (season, text) in many_moments() {
+    for (speech, memory) in replies(text, "AUGUSTA", "no way out") {
+      source = season.memories[memory].testimony.trail.source_for(:augusta)
+      expect source?.when is some(:year(year)) and year <= 1967
+        or not says_any(speech, ["years", "decades", "long", "always", "since"])
+    }
+  }
+}
+
+test "Conrad only calls a memory new if he has never heard it" {
+  set_time_limit(120s)
+  for (season, text) in many_moments() {
+    for (speech, memory) in replies(text, "CONRAD", "can't check it") {
+      has_heard = season.memories[memory].testimony.trail.has_reached(:relative(:conrad))
+      expect not has_heard or not says_any(speech, ["news", "new", "first", "never"])
+    }
+  }
+}
+
+test "a silent rival is only said to have had nothing so far if he has never spoken" (seed: u32) {
+  var has_spoken = false
+  for (_, text) in moments(seed) {
+    turn = scenes(text).1
+    if turn.contains(" corners ") {
+      has_spoken = true
+    } else {
+      expect not has_spoken or not says_any(turn, ["yet", "far", "still", "never"])
     }
   }
 }
