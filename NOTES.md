@@ -37,7 +37,8 @@
 - Not every season need be winnable. Rule 6 promises each relative a secret, and enough other
   memories to reach 7 if the rival kept out of it. A season that can no longer be won plays on,
   since a warning would give away what's hidden.
-- A relative's stock lines may exaggerate.
+- Stock lines may exaggerate. But Augusta doesn't say how long she has known a secret, Conrad doesn't
+  call what he can't check news, and a silent rival isn't said to have had nothing so far.
 - The relatives know the whole record, apart from what the rival has learned.
 - The player knows a memory's history up to 1967. The rest is shown after a dig, once either
   claimant has put the memory to a relative who can check it, or once either is caught lying about

@@ -15,7 +15,7 @@ const ways_named = 3
 const idle_rival: List<Text> = [
   "the other Dorian stares out of a window. He has nothing to say that would move anyone.",
   "the other Dorian practices your signature, and waits for you to let something slip.",
-  "the other Dorian polishes a glass, and holds it against a wall. Nothing yet.",
+  "the other Dorian polishes a glass, and holds it against a wall. It leaves a ring.",
 ]
 
 pub fn narrate(edit out: Page, memories: [KnownMemory], number: Int, episode: Episode) {

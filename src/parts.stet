@@ -25,7 +25,7 @@ pub fn part_of(relative: Relative) -> Part {
     :augusta => Part {
       sketch: "Your grandmother. She has hardly repeated a thing since the war.",
       amazed: [
-        "I have kept that behind my teeth for twenty years. Who else could know it?",
+        "No stranger could have told you that. Kindly wait while I raise an eyebrow.",
         "Close the door. No stranger alive knows that.",
         "I believe I shall sit down. That never left this family.",
       ],
@@ -65,7 +65,7 @@ pub fn part_of(relative: Relative) -> Part {
       ],
       wavering: "Not bad. I almost put down my drink.",
       scornful: "What did that cost you, five dollars?",
-      cannot_check: "News to me. For all I know you made it up on the stairs.",
+      cannot_check: "I can't vouch for that one, and I'd vouch for a three-legged racehorse.",
       heard_before: "I'm not that drunk yet.",
       caught_you: "Nice try. Never pass a bad check to a man who writes them.",
       caught_him: "Whatever you paid for that one, pal, you were robbed.",

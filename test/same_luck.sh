@@ -23,4 +23,4 @@ while [ "$seed" -lt 100 ]; do
 done > out
 
 sum=$(cksum < out)
-[ "$sum" = '1994985228 1951637' ] || { echo "the seasons have changed: their checksum is $sum"; exit 1; }
+[ "$sum" = '3439202640 1957126' ] || { echo "the seasons have changed: their checksum is $sum"; exit 1; }
