@@ -167,9 +167,13 @@ known to be winnable.
 - What a rehearsal prints. At each moment of 20 seasons, every memory is rehearsed for every
   relative, and the lines are compared with those that telling it prints.
 - That a lie reaches the rival with the same luck as a secret, and that a season with no lie plays
-  as it did before there were lies, over 100 seasons.
+  as it did before there were lies, apart from a few words, over 100 seasons.
 - What relatives say, and to which claimant. Over whole seasons, each reply is compared word for
   word with the record.
+- That a relative only greets you in your own scene, and that you and your rival are never in one
+  room at once.
+- That Augusta's lines for a secret, Conrad's for what he can't check and the silent rival's don't
+  misstate the past. The tests only look for certain words, such as "years", "news" and "yet".
 - That the screens show all that the player knows, and that it's true, over whole seasons. That a
   memory is only called unspoken if nobody has passed it on, even to the rival. That one whose
   history is known is offered for a relative just when telling it would earn something.
