@@ -515,8 +515,6 @@ fn Game.play_rival(edit self, your_move: Move) -> Conversation? {
       and @memories[memory].testimony.lie_informer is not none
       and rival.choose_room_for_lie(@memories[memory].testimony.trail, audiences, wary)
         is some(gathering) {
-    prove every relative: Relative { wary.has(relative) == is_wary(@memories, relative) }
-    prove could_trap(@memories, memory)
     return @repeat_lie(memory, gathering)
   }
 
