@@ -1,3 +1,4 @@
+import ./helpers { drawn, flattened }
 import ./past
 import ./recollection { Forecast, Recollection }
 import ./testimony { Testimony }
@@ -26,15 +27,13 @@ fn blanche_on(ways: [Holder], speaker: Claimant, trust: Int) -> Text {
     reactions: [Reaction { listener: :blanche, response: :judged(verdict), standing }],
   }
 
-  var out = Page.new()
   episode = if speaker == :you {
     Episode { yours: talk, rivals: none }
   } else {
     Episode { yours: none, rivals: talk }
   }
 
-  narrate(edit out, [memory], 1, episode)
-  out.lines.join(" ").words().list().join(" ")
+  flattened(drawn((edit out) => narrate(edit out, [memory], 1, episode)))
 }
 
 test "a doubtful relative names the way out" {

@@ -1,13 +1,11 @@
 import random
-import ./lies { scenes }
+import ./helpers { ask, drawn, flattened, scenes, season_after }
 import ./seasons { erratic_line }
-import ./session { Session }
 
 fn finale_of(season: Game, ending: Ending) -> Text {
-  var out = Page.new()
-  narrate(edit out, season, ending)
-  expect out.lines.all(line => line.size < 80)
-  out.lines.join(" ").words().list().join(" ")
+  lines = drawn((edit out) => narrate(edit out, season, ending))
+  expect lines.all(line => line.size < 80)
+  flattened(lines)
 }
 
 test "the finale gives a route for all that the rival said, and nothing else" (seed: u32) {
@@ -25,16 +23,14 @@ test "the finale gives a route for all that the rival said, and nothing else" (s
 test "every ending shows the whole route of each memory that the rival used" {
   var endings = Set<Ending>()
   for seed in 0..150 {
-    var out = Page.new(), rng = random.new(seed), repeated = ""
-    var show = Session.new(u32(seed), edit out)
+    var show = season_after([], u32(seed)), rng = random.new(seed), answer = "", repeated = ""
     while not show.is_over() {
-      out = Page.new()
-      show.respond(erratic_line(show.season, edit rng), edit out)
-      repeated.add(scenes(out.lines.join(" ").words().list().join(" ")).1)
+      answer = ask(edit show, erratic_line(show.season, edit rng))
+      repeated.add(scenes(answer).1)
     }
 
     endings.add(show.season.ending() else panic("nobody quit"))
-    text = out.lines.join(" ").words().list().join(" ").cut_text("READING OF THE WILL").1 else ""
+    text = answer.cut_text("READING OF THE WILL").1 else ""
     expect text.contains("You have won") == Relative.all.all(each => show.season.is_convinced(each))
     for memory in show.season.memories {
       was_used = memory.testimony.hearings.any(hearing => hearing.scene.speaker == :rival)

@@ -3,7 +3,7 @@
 import random
 import ./cast { Relative }
 import ./game { Game }
-import ./page { Page }
+import ./helpers { ask, season_after }
 import ./parts { part_of }
 import ./seasons { erratic_line }
 import ./session { Session }
@@ -54,13 +54,6 @@ fn Hint.group(self) -> Str {
   if @points < 5 { "out" } else if @is_sure { "secret" } else { "maybe secret" }
 }
 
-// Returns the answer with each run of spaces and line breaks as one space, and a space at each end.
-fn ask(edit show: Session, line: Str) -> Text {
-  var out = Page.new()
-  show.respond(line, edit out)
-  " {out.lines.join(" ").words().list().join(" ")} "
-}
-
 fn check_recall(edit show: Session, memory: Int, hint: Hint) {
   var expected = " {hint.row(show.season, memory)} "
   for passage in hint.history { expected.add("- {capitalized(narrator.passage(passage))}. ") }
@@ -87,7 +80,7 @@ fn check_recall(edit show: Session, memory: Int, hint: Hint) {
     expected.add("heard you tell it {lie.gathering.room.place} in episode {lie.episode}. ")
   }
 
-  expect ask(edit show, "recall {memory + 1}").ends_with(expected)
+  expect ask(edit show, "recall {memory + 1}").ends_with(expected.trim_end())
 }
 
 fn check_relative(edit show: Session, relative: Relative, hints: [Hint]) {
@@ -131,8 +124,7 @@ fn check_relative(edit show: Session, relative: Relative, hints: [Hint]) {
 }
 
 test "the screens show all that the player knows, and it's true" (seed: u32) {
-  var opening = Page.new(), rng = random.new(seed)
-  var show = Session.new(seed, edit opening)
+  var show = season_after([], seed), rng = random.new(seed)
   while not show.is_over() {
     before = show.season
     hints = List.filled_by(before.memories.size, i => hint_for(before, i))

@@ -1,39 +1,5 @@
 // Lies, as the player sees them. A case is played in season 1 unless it names another.
-import ./page { Page }
-import ./session { Session }
-
-// Returns the answer with each run of spaces and line breaks as one space.
-pub fn ask(edit show: Session, line: Str) -> Text {
-  var out = Page.new()
-  show.respond(line, edit out)
-  out.lines.join(" ").words().list().join(" ")
-}
-
-pub fn season_after(lines: [Str], seed: u32 = 1) -> Session {
-  var opening = Page.new()
-  var show = Session.new(seed, edit opening)
-  for line in lines { _ = ask(edit show, line) }
-  show
-}
-
-fn wait_to_the_end(edit show: Session) -> Text {
-  var answers = List<Text>()
-  while not show.is_over() { answers.push(ask(edit show, "wait")) }
-  answers.join(" ")
-}
-
-// Returns what stands between each pair of square brackets.
-pub fn tallies(text: Str) -> List<Text> {
-  text.split('[').list()[1..].map(part => "{part.cut(']').0}")
-}
-
-// Splits an answer into the player's scene and the rival's turn, if he had one. It leaves out the
-// screen that follows them.
-pub fn scenes(text: Str) -> (Str, Str) {
-  story = text.cut_text("===").0
-  at = story.find_bytes("MEANWHILE, ") else story.find_bytes("AS YOU LEAVE, ") else story.size
-  (story[..at], story[at..])
-}
+import ./helpers { ask, season_after, tallies, wait_to_the_end }
 
 test "a season with no lie in it has the tallies that it always had" {
   var show = season_after([]), text = ""

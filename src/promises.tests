@@ -3,17 +3,14 @@
 import random
 import ./cast { Relative }
 import ./game { Game }
-import ./lies { ask, scenes }
-import ./page { Page }
+import ./helpers { ask, drawn, flattened, scenes, season_after }
 import ./screens
 import ./seasons { erratic_line }
-import ./session { Session }
 import ./view { View }
 
 // Returns the season as it stood before each line of an erratic player's, and that line's answer.
 fn moments(seed: u32) -> List<(Game, Text)> {
-  var out = Page.new(), rng = random.new(seed), played = List<(Game, Text)>()
-  var show = Session.new(seed, edit out)
+  var show = season_after([], seed), rng = random.new(seed), played = List<(Game, Text)>()
   while not show.is_over() {
     before = show.season
     played.push((before, ask(edit show, erratic_line(before, edit rng))))
@@ -22,20 +19,13 @@ fn moments(seed: u32) -> List<(Game, Text)> {
   played
 }
 
-// Returns the screen with each run of spaces and line breaks as one space.
-fn shown(draw: fn(edit Page)) -> Text {
-  var out = Page.new()
-  draw(edit out)
-  out.lines.join(" ").words().list().join(" ")
-}
-
 test "a memory is only called unspoken if nobody but its witnesses has it" (seed: u32) {
   for (season, _) in moments(seed) {
     for i, memory in season.memories {
       var after_dig = copy season
       if after_dig.digs_left() > 0 and not after_dig.recall(i).is_complete { after_dig.dig(i) }
 
-      history = shown((edit out) => screens.history(edit out, View.new(after_dig), i))
+      history = flattened(drawn((edit out) => screens.history(edit out, View.new(after_dig), i)))
       if history.contains("Nobody has ever") {
         expect memory.testimony.trail.passages.all(passage => passage.from == :event)
       }
@@ -57,9 +47,11 @@ fn earnings(season: Game, relative: Relative, memory: Int) -> Int {
 test "a memory is offered for a relative just when telling it could move them" (seed: u32) {
   for (season, _) in moments(seed) {
     view = View.new(season)
-    lists = Relative.all.map(each => shown((edit out) => screens.memories(edit out, view, each)))
+    lists = Relative.all.map(
+      each => flattened(drawn((edit out) => screens.memories(edit out, view, each)))
+    )
     for i, memory in season.memories {
-      history = shown((edit out) => screens.history(edit out, view, i))
+      history = flattened(drawn((edit out) => screens.history(edit out, view, i)))
       audience = history.cut_text("Your lie:").0.cut_text("It could move").1 else ""
       is_sure = not history.contains("?)")
       for relative in Relative.all {

@@ -1,15 +1,8 @@
 // Rehearsals, as the player sees them. The single cases are played in season 1.
 import random
-import ./lies { ask, scenes, season_after, tallies }
-import ./page { Page }
+import ./helpers { ask, printed, scenes, season_after, tallies }
 import ./seasons { erratic_line }
 import ./session { Session }
-
-fn printed(edit show: Session, line: Str) -> List<Text> {
-  var out = Page.new()
-  show.respond(line, edit out)
-  out.lines
-}
 
 test "a rehearsal gives a line for each relative in the room, and costs nothing" {
   var show = season_after(["dig 9"])
@@ -211,8 +204,7 @@ test "over whole seasons, telling a memory never contradicts its rehearsal, whic
   set_time_limit(120s)
   var rehearsals = ""
   for seed in 0..20 {
-    var opening = Page.new(), rng = random.new(seed)
-    var show = Session.new(u32(seed), edit opening)
+    var show = season_after([], u32(seed)), rng = random.new(seed)
     var plain = copy show
     while not show.is_over() {
       for asked in Relative.all {

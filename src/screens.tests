@@ -1,14 +1,9 @@
 import ./game { Game }
-
-fn shown(draw: fn(edit Page)) -> List<Text> {
-  var out = Page.new()
-  draw(edit out)
-  out.lines
-}
+import ./helpers { drawn }
 
 test "the house shows each relative once, under their room" {
   season = Game.new(1)
-  lines = shown((edit out) => house(edit out, View.new(season)))
+  lines = drawn((edit out) => house(edit out, View.new(season)))
   expect lines[0].starts_with("=== EPISODE 1 OF 12 ===")
   for relative in Relative.all {
     row = "  {relative.title.pad_end(10)}trust 0 of 7, needs a secret"
@@ -20,11 +15,11 @@ test "the house shows each relative once, under their room" {
 
 test "no list says which memories are secrets until the player has found out" (seed: u32) {
   season = Game.new(seed)
-  rows = shown((edit out) => memories(edit out, View.new(season), none))
+  rows = drawn((edit out) => memories(edit out, View.new(season), none))
     .filter(line => line.contains("(worth"))
   expect rows.size == 24 and rows.all(row => row.contains("?)"))
 
-  text = shown((edit out) => house(edit out, View.new(season))).join("\n")
+  text = drawn((edit out) => house(edit out, View.new(season))).join("\n")
   expect text.count("secret:") == text.count("maybe secret:")
 }
 
@@ -33,24 +28,24 @@ test "a memory drops off a relative's list once they have heard it" {
   memory =
     season.memories.find_where(each => each.event.relatives == [:augusta]) else panic("no memory")
   words = season.memories[memory].words
-  expect shown((edit out) => memories(edit out, View.new(season), :augusta))
+  expect drawn((edit out) => memories(edit out, View.new(season), :augusta))
     .any(line => line.ends_with(words))
 
   _ = season.play(:tell(:augusta, memory))
-  expect not shown((edit out) => memories(edit out, View.new(season), :augusta))
+  expect not drawn((edit out) => memories(edit out, View.new(season), :augusta))
     .any(line => line.ends_with(words))
 }
 
 test "the opening and the help explain lies" {
-  expect shown((edit out) => opening(edit out, 1)).join(" ").contains("You can \"plant\" 2 lies")
+  expect drawn((edit out) => opening(edit out, 1)).join(" ").contains("You can \"plant\" 2 lies")
 
-  rules = shown((edit out) => help(edit out)).join(" ")
+  rules = drawn((edit out) => help(edit out)).join(" ")
   expect rules.contains("plant NAME N") and rules.contains("You have 2 LIES a season")
   expect rules.contains("costs 3 trust") and rules.contains("gets back all the trust")
 }
 
 test "the opening and the help say when a lie is hopeless" {
-  for lines in [shown((edit out) => opening(edit out, 1)), shown((edit out) => help(edit out))] {
+  for lines in [drawn((edit out) => opening(edit out, 1)), drawn((edit out) => help(edit out))] {
     text = lines.join(" ")
     expect text.contains("He has read all that was published")
     expect text.contains("refused") and text.contains("nobody is left to catch him")
@@ -58,14 +53,14 @@ test "the opening and the help say when a lie is hopeless" {
 }
 
 test "the opening and the help explain rehearsing" {
-  expect shown((edit out) => opening(edit out, 1)).join(" ").contains("\"rehearse augusta\"")
+  expect drawn((edit out) => opening(edit out, 1)).join(" ").contains("\"rehearse augusta\"")
 
-  rules = shown((edit out) => help(edit out)).join(" ")
+  rules = drawn((edit out) => help(edit out)).join(" ")
   expect rules.contains("rehearse NAME N") and rules.contains("it may only give a range")
 }
 
 test "the opening and the help say to type quit in full" {
-  expect shown((edit out) => opening(edit out, 1)).join(" ").contains("type \"quit\" in full")
-  expect shown((edit out) => help(edit out))
+  expect drawn((edit out) => opening(edit out, 1)).join(" ").contains("type \"quit\" in full")
+  expect drawn((edit out) => help(edit out))
     .any(line => line.starts_with("  quit ") and line.contains("in full"))
 }

@@ -1,22 +1,11 @@
 import random
 import ./commands { Verb }
-import ./lies { ask, scenes, season_after }
+import ./helpers { ask, printed, scenes, season_after }
 import ./seasons { erratic_line }
 import ./worlds { Rewrite, other_world }
 
-fn start(seed: u32) -> Session {
-  var out = Page.new()
-  Session.new(seed, edit out)
-}
-
-fn Session.answer(edit self, line: Str) -> Text {
-  var out = Page.new()
-  @respond(line, edit out)
-  out.lines.join("\n")
-}
-
 test "mistakes and lookups leave the season as it was" {
-  var show = start(1)
+  var show = season_after([])
   before = show.season
   line = each(
     "help",
@@ -40,7 +29,7 @@ test "mistakes and lookups leave the season as it was" {
     "q",
     "quit now",
   )
-  expect show.answer(line) != ""
+  expect ask(edit show, line) != ""
   expect show.season.memories == before.memories and show.season.gatherings == before.gatherings
   expect show.season.episode == 1 and show.season.digs_left() == 5 and not show.is_over()
 }
@@ -78,13 +67,13 @@ test "whatever is typed, the answer is plain lines that fit" (seed: u32, lines: 
 }
 
 test "the rival waits for the player to leave a room before he speaks in it" {
-  var show = start(1)
-  expect show.answer("tell augusta 19")
-    .contains("\nAS YOU LEAVE, the other Dorian corners Augusta and Everett in the library.\n")
+  var show = season_after([])
+  expect printed(edit show, "tell augusta 19")
+    .has("AS YOU LEAVE, the other Dorian corners Augusta and Everett in the library.")
 
-  show = start(1)
-  expect show.answer(each("wait", "tell b 5"))
-    .contains("\nMEANWHILE, the other Dorian corners Augusta and Everett in the library.\n")
+  show = season_after([])
+  expect printed(edit show, each("wait", "tell b 5"))
+    .has("MEANWHILE, the other Dorian corners Augusta and Everett in the library.")
 }
 
 test "Augusta doesn't say how long she has known what she was told last year" {
@@ -101,7 +90,7 @@ test "Conrad doesn't call it news when he has just heard it" {
 }
 
 test "a rival who has spoken ten times isn't said to have had nothing yet" {
-  var show = start(1)
+  var show = season_after([])
   for episode in 1..=12 {
     turn = scenes(ask(edit show, "wait")).1
     expect turn.contains(" corners ") == (episode <= 10) and not turn.contains("Nothing yet")
@@ -109,7 +98,7 @@ test "a rival who has spoken ten times isn't said to have had nothing yet" {
 }
 
 test "digging reveals a memory's missing years, and takes no episode" {
-  var show = start(1)
+  var show = season_after([])
   leaky = show.season.memories.find_where(memory => {
     memory.testimony.trail.passages.any(
       passage => passage.from == :relative(:conrad)
@@ -119,43 +108,39 @@ test "digging reveals a memory's missing years, and takes no episode" {
     )
   }) else panic("Conrad sells something in season 1")
 
-  expect show.answer("recall {leaky + 1}").contains("You don't know what became of it")
-  report = show.answer("dig {leaky + 1}")
+  expect ask(edit show, "recall {leaky + 1}").contains("You don't know what became of it")
+  report = printed(edit show, "dig {leaky + 1}").join("\n")
   expect report.contains("Digs left: 4.") and report.contains("Conrad sold it to")
   expect not report.contains("Dorian")
-  expect report.ends_with(show.answer("recall {leaky + 1}"))
-  expect show.answer("dig {leaky + 1}").starts_with("You already know")
+  expect report.ends_with(printed(edit show, "recall {leaky + 1}").join("\n"))
+  expect ask(edit show, "dig {leaky + 1}").starts_with("You already know")
   expect show.season.episode == 1 and show.season.digs_left() == 4
 }
 
 test "a dig doesn't say that nobody talked, of a memory that the rival has bought" {
-  var show = start(0)
+  var show = season_after([], seed: 0)
   record = show.season.memories[7].testimony.trail
   expect record.route_back_from(:claimant(:rival))[0].from is :outsider(_)
-  expect not show.answer("dig 8").contains("Nobody has ever breathed a word of it.")
+  expect not ask(edit show, "dig 8").contains("Nobody has ever breathed a word of it.")
 }
 
 fn season_with_delphine_convinced() -> Session {
-  var show = start(1)
-  for words in ["a 19", "b 4", "c 5", "d 8", "b 3", "d 16", "d 1"] {
-    _ = show.answer("tell {words}")
-  }
-
+  show = season_after(["t a 19", "t b 4", "t c 5", "t d 8", "t b 3", "t d 16", "t d 1"])
   expect show.season.is_convinced(:delphine)
   show
 }
 
 test "no memory is offered for a relative who has left the stage" {
   var show = season_with_delphine_convinced()
-  expect show.answer("recall 15").ends_with("It could move Blanche.")
-  expect show.answer("dig 7").contains("(spent)")
-  expect show.answer("memories delphine").starts_with("Delphine is already convinced.")
+  expect ask(edit show, "recall 15").ends_with("It could move Blanche.")
+  expect ask(edit show, "dig 7").contains("(spent)")
+  expect ask(edit show, "memories delphine").starts_with("Delphine is already convinced.")
 }
 
 test "a relative's list leaves out a memory that is worth nothing" {
   var show = season_with_delphine_convinced()
-  expect show.answer("dig 24").contains("(worth 0)")
-  expect not show.answer("memories conrad").contains("(worth 0)")
+  expect ask(edit show, "dig 24").contains("(worth 0)")
+  expect not ask(edit show, "memories conrad").contains("(worth 0)")
 }
 
 fn lookups() -> List<Text> {
@@ -182,20 +167,22 @@ fn touched_by(line: Str, before: Game, after: Game) -> List<Int> {
 }
 
 test "no answer depends on the missing years, or on what the rival has learned" (seed: u32) {
-  var show = start(seed), rng = random.new(seed), dug = List<Int>()
+  var show = season_after([], seed), rng = random.new(seed), dug = List<Int>()
   while not show.is_over() {
     before = show.season
     var twin = Session { season: other_world(before, Rewrite { dug }, edit rng) }
     expect twin.season.memories != before.memories
-    for lookup in lookups() { expect twin.answer(lookup) == show.answer(lookup) }
+    for lookup in lookups() {
+      expect printed(edit twin, lookup) == printed(edit show, lookup)
+    }
 
     // A move or a dig may only give away something about the memories that it touches.
     line = erratic_line(before, edit rng)
-    answer = show.answer(line)
+    answer = printed(edit show, line)
     spared = touched_by(line, before, show.season)
     rewrite = Rewrite { dug, spared, rival_may_learn: show.season.episode == before.episode }
     twin = Session { season: other_world(before, rewrite, edit rng) }
-    expect twin.answer(line) == answer
+    expect printed(edit twin, line) == answer
     if line.starts_with("dig") { dug.extend(spared) }
   }
 }

@@ -3,8 +3,7 @@
 import random
 import ./cast { Claimant, Holder, Relative, Room, Scene }
 import ./game { Game }
-import ./lies { scenes }
-import ./page { Page }
+import ./helpers { ask, scenes, season_after }
 import ./parts { part_of }
 import ./seasons { erratic_line }
 import ./session { Session }
@@ -197,15 +196,12 @@ fn check_whereabouts(yours: Str, rivals: Str) {
 
 // Plays a season, and returns the narration of the player's scenes and of the rival's.
 fn play_and_check(seed: u32) -> (Text, Text) {
-  var opening = Page.new(), rng = random.new(seed), yours = "", rivals = ""
-  var show = Session.new(seed, edit opening)
+  var show = season_after([], seed), rng = random.new(seed), yours = "", rivals = ""
   while not show.is_over() {
-    var out = Page.new()
     before = show.season
-    show.respond(erratic_line(show.season, edit rng), edit out)
+    text = ask(edit show, erratic_line(before, edit rng))
     if show.season.episode == before.episode { continue }
 
-    text = out.lines.join(" ").words().list().join(" ")
     (first, second) = scenes(text)
     check_replies(before, show, :you, first)
     check_replies(before, show, :rival, second)
