@@ -1,6 +1,5 @@
-import random
-import ./helpers { ask, drawn, flattened, scenes, season_after }
-import ./seasons { erratic_line }
+import ./helpers { drawn, flattened, scenes }
+import ./stand_ins { erratic_season }
 
 fn finale_of(season: Game, ending: Ending) -> Text {
   lines = drawn((edit out) => narrate(edit out, season, ending))
@@ -23,16 +22,16 @@ test "the finale gives a route for all that the rival said, and nothing else" (s
 test "every ending shows the whole route of each memory that the rival used" {
   var endings = Set<Ending>()
   for seed in 0..150 {
-    var show = season_after([], u32(seed)), rng = random.new(seed), answer = "", repeated = ""
-    while not show.is_over() {
-      answer = ask(edit show, erratic_line(show.season, edit rng))
-      repeated.add(scenes(answer).1)
-    }
+    turns = erratic_season(u32(seed))
+    var repeated = ""
+    for turn in turns { repeated.add(scenes(turn.text()).1) }
 
-    endings.add(show.season.ending() else panic("nobody quit"))
+    season = turns[turns.size - 1].after
+    answer = turns[turns.size - 1].text()
+    endings.add(season.ending() else panic("nobody quit"))
     text = answer.cut_text("READING OF THE WILL").1 else ""
-    expect text.contains("You have won") == Relative.all.all(each => show.season.is_convinced(each))
-    for memory in show.season.memories {
+    expect text.contains("You have won") == Relative.all.all(each => season.is_convinced(each))
+    for memory in season.memories {
       was_used = memory.testimony.hearings.any(hearing => hearing.scene.speaker == :rival)
       expect text.contains(memory.words) == was_used
       expect text.contains(memory.false_words) == repeated.contains(memory.false_words)

@@ -1,12 +1,11 @@
 // What the screens tell the player over whole seasons, checked against the record. What he should
 // know is worked out here, without the game's view or its recollections.
-import random
 import ./cast { Relative }
 import ./game { Game }
-import ./helpers { ask, season_after }
+import ./helpers { ask }
 import ./parts { part_of }
-import ./seasons { erratic_line }
 import ./session { Session }
+import ./stand_ins { erratic_season }
 import ./trail { Passage }
 import ./wording { capitalized, listed, names_of, narrator }
 
@@ -124,17 +123,17 @@ fn check_relative(edit show: Session, relative: Relative, hints: [Hint]) {
 }
 
 test "the screens show all that the player knows, and it's true" (seed: u32) {
-  var show = season_after([], seed), rng = random.new(seed)
-  while not show.is_over() {
-    before = show.season
+  for turn in erratic_season(seed) {
+    var show = copy turn.before
+    before = turn.before.season
     hints = List.filled_by(before.memories.size, i => hint_for(before, i))
     for i, hint in hints { check_recall(edit show, i, hint) }
     for relative in Relative.all { check_relative(edit show, relative, hints) }
 
-    narration = ask(edit show, erratic_line(before, edit rng))
+    narration = turn.text()
     for relative in Relative.all {
       expect narration.contains("{relative.title} is CONVINCED.")
-        == (show.season.is_convinced(relative) and not before.is_convinced(relative))
+        == (turn.after.is_convinced(relative) and not before.is_convinced(relative))
     }
   }
 }

@@ -1,26 +1,15 @@
 // Whatever a screen states as a fact has to be true of the whole game, including what's hidden.
 // These tests read the screens as a player would, and don't work out what they should say.
-import random
 import ./cast { Relative }
 import ./game { Game }
-import ./helpers { ask, drawn, flattened, scenes, season_after }
+import ./helpers { drawn, flattened, scenes }
 import ./screens
-import ./seasons { erratic_line }
+import ./stand_ins { Turn, erratic_season }
 import ./view { View }
 
-// Returns the season as it stood before each line of an erratic player's, and that line's answer.
-fn moments(seed: u32) -> List<(Game, Text)> {
-  var show = season_after([], seed), rng = random.new(seed), played = List<(Game, Text)>()
-  while not show.is_over() {
-    before = show.season
-    played.push((before, ask(edit show, erratic_line(before, edit rng))))
-  }
-
-  played
-}
-
 test "a memory is only called unspoken if nobody but its witnesses has it" (seed: u32) {
-  for (season, _) in moments(seed) {
+  for turn in erratic_season(seed) {
+    season = turn.before.season
     for i, memory in season.memories {
       var after_dig = copy season
       if after_dig.digs_left() > 0 and not after_dig.recall(i).is_complete { after_dig.dig(i) }
@@ -45,7 +34,8 @@ fn earnings(season: Game, relative: Relative, memory: Int) -> Int {
 }
 
 test "a memory is offered for a relative just when telling it could move them" (seed: u32) {
-  for (season, _) in moments(seed) {
+  for turn in erratic_season(seed) {
+    season = turn.before.season
     view = View.new(season)
     lists = Relative.all.map(
       each => flattened(drawn((edit out) => screens.memories(edit out, view, each)))
@@ -86,12 +76,15 @@ fn replies(text: Str, name: Str, reason: Str) -> List<(Text, Int)> {
 }
 
 // It's rare for these lines to meet a record that contradicts them, so a few seasons aren't enough.
-fn many_moments() -> List<(Game, Text)> { List.filled_by(200, seed => moments(u32(seed))).join([]) }
+fn many_turns() -> List<Turn> {
+  List.filled_by(200, seed => erratic_season(u32(seed))).join([])
+}
 
 test "Augusta only speaks of years if she has had the secret since the player left" {
   set_time_limit(120s)
-  for (season, text) in many_moments() {
-    for (speech, memory) in replies(text, "AUGUSTA", "no way out") {
+  for turn in many_turns() {
+    season = turn.before.season
+    for (speech, memory) in replies(turn.text(), "AUGUSTA", "no way out") {
       source = season.memories[memory].testimony.trail.source_for(:augusta)
       expect source?.when is some(:year(year)) and year <= 1967
         or not says_any(speech, ["years", "decades", "long", "always", "since"])
@@ -101,8 +94,9 @@ test "Augusta only speaks of years if she has had the secret since the player le
 
 test "Conrad only calls a memory new if he has never heard it" {
   set_time_limit(120s)
-  for (season, text) in many_moments() {
-    for (speech, memory) in replies(text, "CONRAD", "can't check it") {
+  for turn in many_turns() {
+    season = turn.before.season
+    for (speech, memory) in replies(turn.text(), "CONRAD", "can't check it") {
       has_heard = season.memories[memory].testimony.trail.has_reached(:relative(:conrad))
       expect not has_heard or not says_any(speech, ["news", "new", "first", "never"])
     }
@@ -111,12 +105,13 @@ test "Conrad only calls a memory new if he has never heard it" {
 
 test "a silent rival is only said to have had nothing so far if he has never spoken" (seed: u32) {
   var has_spoken = false
-  for (_, text) in moments(seed) {
-    turn = scenes(text).1
-    if turn.contains(" corners ") {
+  for turn in erratic_season(seed) {
+    text = turn.text()
+    rivals = scenes(text).1
+    if rivals.contains(" corners ") {
       has_spoken = true
     } else {
-      expect not has_spoken or not says_any(turn, ["yet", "far", "still", "never"])
+      expect not has_spoken or not says_any(rivals, ["yet", "far", "still", "never"])
     }
   }
 }

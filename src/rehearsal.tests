@@ -1,8 +1,7 @@
 // Rehearsals, as the player sees them. The single cases are played in season 1.
-import random
 import ./helpers { ask, printed, scenes, season_after, tallies }
-import ./seasons { erratic_line }
 import ./session { Session }
+import ./stand_ins { erratic_season }
 
 test "a rehearsal gives a line for each relative in the room, and costs nothing" {
   var show = season_after(["dig 9"])
@@ -204,15 +203,14 @@ test "over whole seasons, telling a memory never contradicts its rehearsal, whic
   set_time_limit(120s)
   var rehearsals = ""
   for seed in 0..20 {
-    var show = season_after([], u32(seed)), rng = random.new(seed)
-    var plain = copy show
-    while not show.is_over() {
+    // The turns were played with no rehearsals.
+    var show = season_after([], u32(seed))
+    for turn in erratic_season(u32(seed)) {
       for asked in Relative.all {
         for number in 1..=24 { rehearsals.add(check_rehearsal(edit show, asked, number)) }
       }
 
-      line = erratic_line(show.season, edit rng)
-      expect printed(edit show, line) == printed(edit plain, line)
+      expect printed(edit show, turn.line) == turn.answer
     }
   }
 

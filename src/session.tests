@@ -1,7 +1,7 @@
 import random
 import ./commands { Verb }
 import ./helpers { ask, printed, scenes, season_after }
-import ./seasons { erratic_line }
+import ./stand_ins { Turn, erratic_season }
 import ./worlds { Rewrite, other_world }
 
 test "mistakes and lookups leave the season as it was" {
@@ -154,12 +154,12 @@ fn lookups() -> List<Text> {
   lines
 }
 
-// Returns the memories that were said aloud or dug into by this line, which led from one season to
-// the other.
-fn touched_by(line: Str, before: Game, after: Game) -> List<Int> {
+// Returns the memories that were said aloud or dug into in this turn.
+fn touched_in(turn: Turn) -> List<Int> {
+  before = turn.before.season
   var touched = List<Int>()
-  for i, memory in after.memories {
-    was_dug = line == "dig {i + 1}" and after.digs_left() < before.digs_left()
+  for i, memory in turn.after.memories {
+    was_dug = turn.line == "dig {i + 1}" and turn.after.digs_left() < before.digs_left()
     if was_dug or memory != before.memories[i] { touched.push(i) }
   }
 
@@ -167,9 +167,10 @@ fn touched_by(line: Str, before: Game, after: Game) -> List<Int> {
 }
 
 test "no answer depends on the missing years, or on what the rival has learned" (seed: u32) {
-  var show = season_after([], seed), rng = random.new(seed), dug = List<Int>()
-  while not show.is_over() {
-    before = show.season
+  var rng = random.new(seed), dug = List<Int>()
+  for turn in erratic_season(seed) {
+    before = turn.before.season
+    var show = copy turn.before
     var twin = Session { season: other_world(before, Rewrite { dug }, edit rng) }
     expect twin.season.memories != before.memories
     for lookup in lookups() {
@@ -177,12 +178,10 @@ test "no answer depends on the missing years, or on what the rival has learned" 
     }
 
     // A move or a dig may only give away something about the memories that it touches.
-    line = erratic_line(before, edit rng)
-    answer = printed(edit show, line)
-    spared = touched_by(line, before, show.season)
-    rewrite = Rewrite { dug, spared, rival_may_learn: show.season.episode == before.episode }
+    spared = touched_in(turn)
+    rewrite = Rewrite { dug, spared, rival_may_learn: turn.after.episode == before.episode }
     twin = Session { season: other_world(before, rewrite, edit rng) }
-    expect printed(edit twin, line) == answer
-    if line.starts_with("dig") { dug.extend(spared) }
+    expect printed(edit twin, turn.line) == turn.answer
+    if turn.line.starts_with("dig") { dug.extend(spared) }
   }
 }

@@ -1,12 +1,10 @@
 // What the relatives say over whole seasons, checked against the record. The expected words are
 // worked out here, without the game's verdicts or its wording.
-import random
 import ./cast { Claimant, Holder, Relative, Room, Scene }
 import ./game { Game }
-import ./helpers { ask, scenes, season_after }
+import ./helpers { scenes }
 import ./parts { part_of }
-import ./seasons { erratic_line }
-import ./session { Session }
+import ./stand_ins { erratic_season }
 import ./trail { Passage }
 
 const papers: List<Text> = [
@@ -142,12 +140,12 @@ fn check_replies_to_lie(before: Game, claimant: Claimant, text: Str) {
 }
 
 // Checks the replies to one claimant in the episode that has just been narrated as this text.
-fn check_replies(before: Game, show: Session, claimant: Claimant, text: Str) {
+fn check_replies(before: Game, after: Game, claimant: Claimant, text: Str) {
   check_replies_to_lie(before, claimant, text)
 
-  episode = show.season.episode - 1
+  episode = after.episode - 1
   var count = 0
-  for i, memory in show.season.memories {
+  for i, memory in after.memories {
     passages = memory.testimony.trail.passages
     said_at = passages.find_where(passage => {
       passage.to is :scene(scene) and scene.episode == episode and scene.speaker == claimant
@@ -196,15 +194,15 @@ fn check_whereabouts(yours: Str, rivals: Str) {
 
 // Plays a season, and returns the narration of the player's scenes and of the rival's.
 fn play_and_check(seed: u32) -> (Text, Text) {
-  var show = season_after([], seed), rng = random.new(seed), yours = "", rivals = ""
-  while not show.is_over() {
-    before = show.season
-    text = ask(edit show, erratic_line(before, edit rng))
-    if show.season.episode == before.episode { continue }
+  var yours = "", rivals = ""
+  for turn in erratic_season(seed) {
+    before = turn.before.season
+    if turn.after.episode == before.episode { continue }
 
+    text = turn.text()
     (first, second) = scenes(text)
-    check_replies(before, show, :you, first)
-    check_replies(before, show, :rival, second)
+    check_replies(before, turn.after, :you, first)
+    check_replies(before, turn.after, :rival, second)
     check_greetings(first, second)
     check_whereabouts(first, second)
     yours.add(first)
