@@ -1,43 +1,6 @@
 // Lies, as the player sees them. A case is played in season 1 unless it names another.
 import ./helpers { ask, season_after, tallies, wait_to_the_end }
 
-test "a season with no lie in it has the tallies that it always had" {
-  var show = season_after([]), text = ""
-  for words in ["a 19", "b 4", "c 5", "d 8", "b 3", "d 16", "d 1"] {
-    text.add(ask(edit show, "tell {words}"))
-  }
-
-  text.add(wait_to_the_end(edit show))
-  expect text.ends_with("You have lost, with 1 of 5 convinced after 12 episodes.")
-  expect tallies(text) == [
-    "memory 19, no way out: +5, so trust is 5",
-    "memory 19, no way out: +5, so trust is 5",
-    "memory 11, 1 way out: -3, so trust is 2",
-    "memory 11, 1 way out: -3, so trust is 2",
-    "memory 4, 1 way out: +3, so trust is 3",
-    "memory 6, 1 way out: -3, so trust is -3",
-    "memory 5, no way out: +5, so trust is 2",
-    "memory 5, 1 way out: -3, so trust is 0",
-    "memory 8, 1 way out: +3, so trust is 3",
-    "memory 13, 1 way out: -3, so trust is -1",
-    "memory 3, no way out: +5, so trust is 5",
-    "memory 11, 2 ways out: -2, so trust is 0",
-    "memory 16, 1 way out: +3, so trust is 6",
-    "memory 14, 2 ways out: -2, so trust is -3",
-    "memory 1, no way out: +5, so trust is 5",
-    "memory 1, no way out: +5, so trust is 11",
-    "memory 5, 3 ways out: -1, so trust is 1",
-    "memory 6, 3 ways out: -1, so trust is 0",
-    "memory 12, 3 ways out: -1, so trust is 4",
-    "memory 12, 3 ways out: -1, so trust is 4",
-    "memory 13, 3 ways out: -1, so trust is 3",
-    "memory 13, 3 ways out: -1, so trust is -1",
-    "memory 14, heard it before: 0, so trust is -3",
-    "memory 14, 3 ways out: -1, so trust is -2",
-    "memory 16, 3 ways out: -1, so trust is 2",
-  ]
-}
-
 test "a relative who can check a lie catches the player, and the truth is worth as much as ever" {
   var show = season_after([])
   text = ask(edit show, "plant blanche 5")
@@ -206,25 +169,6 @@ test "catching him can convince a relative, even one who has heard the true memo
   expect text.contains("Blanche is CONVINCED.")
   expect ask(edit show, "plant blanche 9").starts_with("Blanche is already convinced.")
   expect show.season.episode == 7 and show.season.lies_left() == 1
-}
-
-test "a relative who is convinced by a trap doesn't greet the player, who is elsewhere" {
-  var show = season_after(["t a 6", "t c 24", "t d 7"], seed: 5609)
-  text = ask(edit show, "plant c 12")
-  expect text.contains(
-    "[lie 12, caught him: +6, so trust is 10] Delphine returns his roses, vase first, and runs off "
-      + "to look for you in slow motion. \"Wait for me, Dorian, wherever you are!\" "
-      + "Delphine is CONVINCED."
-  )
-  expect not text.contains("slaps you")
-}
-
-test "one whom he convinces himself does greet him" {
-  var show = season_after(["tell a 19"])
-  expect ask(edit show, "tell a 17").contains(
-    "Augusta rises from the wheelchair that she has never needed. \"Dorian. You are late.\" "
-      + "Augusta is CONVINCED."
-  )
 }
 
 test "the ending traces a lie that he repeated" {

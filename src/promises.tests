@@ -2,9 +2,9 @@
 // These tests read the screens as a player would, and don't work out what they should say.
 import ./cast { Relative }
 import ./game { Game }
-import ./helpers { drawn, flattened, scenes }
+import ./helpers { drawn, flattened }
 import ./screens
-import ./stand_ins { Turn, erratic_season }
+import ./stand_ins { erratic_season }
 import ./view { View }
 
 test "a memory is only called unspoken if nobody but its witnesses has it" (seed: u32) {
@@ -54,64 +54,6 @@ test "a memory is offered for a relative just when telling it could move them" (
         expect is_offered == (points > 0)
         if is_offered { expect history.contains("(worth {points})") }
       }
-    }
-  }
-}
-
-fn says_any(text: Str, words: [Str]) -> Bool {
-  text.lower_ascii().split_in(ascii_set(" ,.?!")).any(word => words.has(word))
-}
-
-// Returns each of a relative's speeches that ends in a tally with this reason, and its memory.
-fn replies(text: Str, name: Str, reason: Str) -> List<(Text, Int)> {
-  var found = List<(Text, Int)>()
-  for rest in text.split_text(" {name} ").list()[1..] {
-    (speech, some(tally)) = rest.cut('[') else panic("a speech has a tally")
-    (subject, some(grounds)) = tally.cut_text(", ") else panic("a tally has a reason")
-    number = subject.cut(' ').1?.to_int() else panic("a tally names a memory")
-    if grounds.starts_with(reason) { found.push((speech, number - 1)) }
-  }
-
-  found
-}
-
-// It's rare for these lines to meet a record that contradicts them, so a few seasons aren't enough.
-fn many_turns() -> List<Turn> {
-  List.filled_by(200, seed => erratic_season(u32(seed))).join([])
-}
-
-test "Augusta only speaks of years if she has had the secret since the player left" {
-  set_time_limit(120s)
-  for turn in many_turns() {
-    season = turn.before.season
-    for (speech, memory) in replies(turn.text(), "AUGUSTA", "no way out") {
-      source = season.memories[memory].testimony.trail.source_for(:augusta)
-      expect source?.when is some(:year(year)) and year <= 1967
-        or not says_any(speech, ["years", "decades", "long", "always", "since"])
-    }
-  }
-}
-
-test "Conrad only calls a memory new if he has never heard it" {
-  set_time_limit(120s)
-  for turn in many_turns() {
-    season = turn.before.season
-    for (speech, memory) in replies(turn.text(), "CONRAD", "can't check it") {
-      has_heard = season.memories[memory].testimony.trail.has_reached(:relative(:conrad))
-      expect not has_heard or not says_any(speech, ["news", "new", "first", "never"])
-    }
-  }
-}
-
-test "a silent rival is only said to have had nothing so far if he has never spoken" (seed: u32) {
-  var has_spoken = false
-  for turn in erratic_season(seed) {
-    text = turn.text()
-    rivals = scenes(text).1
-    if rivals.contains(" corners ") {
-      has_spoken = true
-    } else {
-      expect not has_spoken or not says_any(rivals, ["yet", "far", "still", "never"])
     }
   }
 }

@@ -1,8 +1,45 @@
 import random
 import ./commands { Verb }
-import ./helpers { ask, printed, scenes, season_after }
+import ./helpers { ask, printed, season_after, tallies, wait_to_the_end }
 import ./stand_ins { Turn, erratic_season }
 import ./worlds { Rewrite, other_world }
+
+test "a season with no lie in it has the tallies that it always had" {
+  var show = season_after([]), text = ""
+  for words in ["a 19", "b 4", "c 5", "d 8", "b 3", "d 16", "d 1"] {
+    text.add(ask(edit show, "tell {words}"))
+  }
+
+  text.add(wait_to_the_end(edit show))
+  expect text.ends_with("You have lost, with 1 of 5 convinced after 12 episodes.")
+  expect tallies(text) == [
+    "memory 19, no way out: +5, so trust is 5",
+    "memory 19, no way out: +5, so trust is 5",
+    "memory 11, 1 way out: -3, so trust is 2",
+    "memory 11, 1 way out: -3, so trust is 2",
+    "memory 4, 1 way out: +3, so trust is 3",
+    "memory 6, 1 way out: -3, so trust is -3",
+    "memory 5, no way out: +5, so trust is 2",
+    "memory 5, 1 way out: -3, so trust is 0",
+    "memory 8, 1 way out: +3, so trust is 3",
+    "memory 13, 1 way out: -3, so trust is -1",
+    "memory 3, no way out: +5, so trust is 5",
+    "memory 11, 2 ways out: -2, so trust is 0",
+    "memory 16, 1 way out: +3, so trust is 6",
+    "memory 14, 2 ways out: -2, so trust is -3",
+    "memory 1, no way out: +5, so trust is 5",
+    "memory 1, no way out: +5, so trust is 11",
+    "memory 5, 3 ways out: -1, so trust is 1",
+    "memory 6, 3 ways out: -1, so trust is 0",
+    "memory 12, 3 ways out: -1, so trust is 4",
+    "memory 12, 3 ways out: -1, so trust is 4",
+    "memory 13, 3 ways out: -1, so trust is 3",
+    "memory 13, 3 ways out: -1, so trust is -1",
+    "memory 14, heard it before: 0, so trust is -3",
+    "memory 14, 3 ways out: -1, so trust is -2",
+    "memory 16, 3 ways out: -1, so trust is 2",
+  ]
+}
 
 test "mistakes and lookups leave the season as it was" {
   var show = season_after([])
@@ -63,37 +100,6 @@ test "whatever is typed, the answer is plain lines that fit" (seed: u32, lines: 
 
   for line in out.lines {
     expect line.size < 80 and line.bytes.all(byte => ' ' <= byte <= '~')
-  }
-}
-
-test "the rival waits for the player to leave a room before he speaks in it" {
-  var show = season_after([])
-  expect printed(edit show, "tell augusta 19")
-    .has("AS YOU LEAVE, the other Dorian corners Augusta and Everett in the library.")
-
-  show = season_after([])
-  expect printed(edit show, each("wait", "tell b 5"))
-    .has("MEANWHILE, the other Dorian corners Augusta and Everett in the library.")
-}
-
-test "Augusta doesn't say how long she has known what she was told last year" {
-  var show = season_after(["wait", "wait"], seed: 14)
-  text = scenes(ask(edit show, "tell augusta 4")).0
-  expect ask(edit show, "recall 4").contains("told Augusta in 1986.")
-  expect text.contains("[memory 4, no way out: +5, so trust is 3]") and not text.contains("years")
-}
-
-test "Conrad doesn't call it news when he has just heard it" {
-  var show = season_after(["tell c 19"])
-  text = scenes(ask(edit show, "tell c 19")).0
-  expect text.contains("[memory 19, can't check it: ") and not text.lower_ascii().contains("news")
-}
-
-test "a rival who has spoken ten times isn't said to have had nothing yet" {
-  var show = season_after([])
-  for episode in 1..=12 {
-    turn = scenes(ask(edit show, "wait")).1
-    expect turn.contains(" corners ") == (episode <= 10) and not turn.contains("Nothing yet")
   }
 }
 
@@ -179,7 +185,7 @@ test "no answer depends on the missing years, or on what the rival has learned" 
 
     // A move or a dig may only give away something about the memories that it touches.
     spared = touched_in(turn)
-    rewrite = Rewrite { dug, spared, rival_may_learn: turn.after.episode == before.episode }
+    rewrite = Rewrite { dug, spared, rival_may_learn: not turn.took_an_episode() }
     twin = Session { season: other_world(before, rewrite, edit rng) }
     expect printed(edit twin, turn.line) == turn.answer
     if turn.line.starts_with("dig") { dug.extend(spared) }

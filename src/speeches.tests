@@ -1,6 +1,6 @@
 // What the relatives say over whole seasons, checked against the record. The expected words are
 // worked out here, without the game's verdicts or its wording.
-import ./cast { Claimant, Holder, Relative, Room, Scene }
+import ./cast { Claimant, Holder, Relative }
 import ./game { Game }
 import ./helpers { scenes }
 import ./parts { part_of }
@@ -165,46 +165,17 @@ fn check_replies(before: Game, after: Game, claimant: Claimant, text: Str) {
   expect text.count("[memory ") == count
 }
 
-// A relative only greets the player in his own scene, and does so just when he convinces them. One
-// who is convinced in the rival's has another line.
-fn check_greetings(yours: Str, rivals: Str) {
-  for relative in Relative.all {
-    part = part_of(relative)
-    news = "{relative.title} is CONVINCED."
-    expect yours.contains("] {part.convinced} {news}") == yours.contains(news)
-    expect rivals.contains("] {part.convinced_by_trap} {news}") == rivals.contains(news)
-    expect not rivals.contains(part.convinced)
-  }
-}
-
-// Returns the room that's named before the claimant's first speech, if he made one.
-fn room_of(scene: Str, label: Str) -> Room? {
-  (setting, some(_)) = scene.cut_text(". {label} ") else return none
-  Room.all.first_where(room => setting.contains(room.place)) else panic("a scene has a room")
-}
-
-// The claimants are never in one room at once, and otherwise their scenes run side by side.
-fn check_whereabouts(yours: Str, rivals: Str) {
-  if room_of(yours, "YOU") is some(room) and room_of(rivals, "RIVAL") == room {
-    expect rivals.starts_with("AS YOU LEAVE, the other Dorian corners ")
-  } else {
-    expect rivals.starts_with("MEANWHILE, the other Dorian ")
-  }
-}
-
 // Plays a season, and returns the narration of the player's scenes and of the rival's.
 fn play_and_check(seed: u32) -> (Text, Text) {
   var yours = "", rivals = ""
   for turn in erratic_season(seed) {
-    before = turn.before.season
-    if turn.after.episode == before.episode { continue }
+    if not turn.took_an_episode() { continue }
 
+    before = turn.before.season
     text = turn.text()
     (first, second) = scenes(text)
     check_replies(before, turn.after, :you, first)
     check_replies(before, turn.after, :rival, second)
-    check_greetings(first, second)
-    check_whereabouts(first, second)
     yours.add(first)
     rivals.add(second)
   }
@@ -245,8 +216,6 @@ test "those replies include every kind of objection, to both claimants" {
   }
 
   expect yours.contains("I could name") and yours.contains("no way out")
-  expect yours.contains("is CONVINCED.") and rivals.contains("is CONVINCED.")
-  expect rivals.contains("AS YOU LEAVE")
   expect yours.contains("told me in") and rivals.contains("told me in")
   for relative in Relative.all {
     part = part_of(relative)

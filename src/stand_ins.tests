@@ -82,6 +82,8 @@ pub data Turn { before: Session, line: Text, answer: List<Text>, after: Game }
 
 pub fn Turn.text(self) -> Text { flattened(@answer) }
 
+pub fn Turn.took_an_episode(self) -> Bool { @after.episode != @before.season.episode }
+
 // Has the erratic player play a season to its end, and returns each of his turns.
 pub fn erratic_season(seed: u32) -> List<Turn> {
   var show = season_after([], seed), rng = random.new(seed), turns = List<Turn>()
