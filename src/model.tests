@@ -214,74 +214,106 @@ type Step =
   | dig_and_plant(Relative, MemoryIndex)
   | wait
 
-// Returns every reaction in the season, and why each lie that was refused was.
-fn check_season(seed: u32, steps: [Step]) -> (List<Reaction>, List<LieRefusal>) {
-  var reactions = List<Reaction>(), refusals = List<LieRefusal>()
-  var season = Game.new(seed), model = Model.new(season), last_told = 0
+// A season that's played in step with its model.
+data Trial {
+  season: Game,
+  model: Model,
+  last_told: Int = 0,
+  // All that has come up so far, so that a test can tell what it has reached.
+  reactions: List<Reaction> = [],
+  refusals: List<LieRefusal> = [],
+}
+
+fn check_season(seed: u32, steps: [Step]) -> Trial {
+  season = Game.new(seed)
+  var trial = Trial { season, model: Model.new(season) }
   for step in steps {
-    if season.ending() is not none { break }
-    if step is :dig_and_plant(_, memory)
-        and not model.accounts[memory].is_uncovered
-        and season.digs_left() > 0 {
-      season.dig(memory)
-      model.accounts[memory].is_uncovered = true
-    }
+    if trial.season.ending() is not none { break }
+    if step is :dig_and_plant(_, memory) { trial.dig_if_allowed(memory) }
 
-    move: Move = match step {
-      :play_well => choose_move(season, :careful)
-      :tell(listener, memory) => :tell(listener, memory)
-      :repeat(listener) => :tell(listener, last_told)
-      :plant(listener, memory) | :dig_and_plant(listener, memory) => :plant(listener, memory)
-      :wait => :wait
-    }
-
-    if move is :tell(listener, _) | :plant(listener, _) and model.is_convinced(listener) {
-      expect season.play(move) fails game.AlreadyConvinced { .. }
-      continue
-    }
-
-    if move is :plant(listener, memory)
-        and model.lie_refusal(season.gatherings, listener, memory) is some(refusal) {
-      expect season.play(move) fails LieRefusal(reason) and reason == refusal
-      refusals.push(refusal)
-      continue
-    }
-
-    before = season
-    episode = season.play(move)
-    check_leaks(before, season, episode.yours)
-    expect (episode.yours is none) == (move is :wait)
-    if episode.yours is some(talk) {
-      expect talk.is_lie == (move is :plant(_, _))
-      expect move is :tell(listener, memory) | :plant(listener, memory)
-        and talk.memory == memory
-        and talk.gathering.relatives.has(listener)
-      expect before.gatherings.has(talk.gathering)
-      model.follow(before.episode, :you, talk)
-      last_told = talk.memory
-      reactions.extend(talk.reactions)
-    }
-
-    if model.trap(season, before.gatherings, episode.yours) is some(room) {
-      talk = episode.rivals else panic("he should have fallen for it")
-      expect talk.is_lie and talk.gathering == room
-      expect move is :plant(_, memory) and talk.memory == memory
-      model.follow(before.episode, :rival, talk)
-    } else {
-      model.follow_usual_move(before, season, episode)
-    }
-
-    if episode.rivals is some(talk) { reactions.extend(talk.reactions) }
-    expect season.lies_left() == 2 - model.lied_about.size
-    for i, account in model.accounts { expect season.recall(i).is_complete == account.is_uncovered }
-    for relative in Relative.all {
-      expect season.standing(relative).trust == model.trust[Int(relative)]
-      expect season.is_convinced(relative) == model.is_convinced(relative)
-      expect season.standing(relative).has_caught_rival == model.caught_him.has(relative)
-    }
+    move = trial.move_for(step)
+    if not trial.check_if_refused(move) { trial.check_episode(move) }
   }
 
-  (reactions, refusals)
+  trial
+}
+
+fn Trial.dig_if_allowed(edit self, memory: Int) {
+  if @model.accounts[memory].is_uncovered or @season.digs_left() <= 0 { return }
+  @season.dig(memory)
+  @model.accounts[memory].is_uncovered = true
+}
+
+fn Trial.move_for(self, step: Step) -> Move {
+  match step {
+    :play_well => choose_move(@season, :careful)
+    :tell(listener, memory) => :tell(listener, memory)
+    :repeat(listener) => :tell(listener, @last_told)
+    :plant(listener, memory) | :dig_and_plant(listener, memory) => :plant(listener, memory)
+    :wait => :wait
+  }
+}
+
+// Says whether the model refuses the move. If it does, the game has to give the same reason.
+fn Trial.check_if_refused(edit self, move: Move) -> Bool {
+  if move is :tell(listener, _) | :plant(listener, _) and @model.is_convinced(listener) {
+    expect @season.play(move) fails game.AlreadyConvinced { .. }
+    return true
+  }
+
+  if move is :plant(listener, memory)
+      and @model.lie_refusal(@season.gatherings, listener, memory) is some(refusal) {
+    expect @season.play(move) fails LieRefusal(reason) and reason == refusal
+    @refusals.push(refusal)
+    return true
+  }
+
+  false
+}
+
+fn Trial.check_episode(edit self, move: Move) {
+  before = @season
+  episode = @season.play(move)
+  check_leaks(before, @season, episode.yours)
+  @check_your_turn(before, move, episode.yours)
+  @check_rivals_turn(before, move, episode)
+  @check_totals()
+}
+
+fn Trial.check_your_turn(edit self, before: Game, move: Move, yours: Conversation?) {
+  expect (yours is none) == (move is :wait)
+  talk = yours else return
+  expect talk.is_lie == (move is :plant(_, _))
+  expect move is :tell(listener, memory) | :plant(listener, memory)
+    and talk.memory == memory
+    and talk.gathering.relatives.has(listener)
+  expect before.gatherings.has(talk.gathering)
+  @model.follow(before.episode, :you, talk)
+  @last_told = talk.memory
+  @reactions.extend(talk.reactions)
+}
+
+fn Trial.check_rivals_turn(edit self, before: Game, move: Move, episode: Episode) {
+  if @model.trap(@season, before.gatherings, episode.yours) is some(room) {
+    talk = episode.rivals else panic("he should have fallen for it")
+    expect talk.is_lie and talk.gathering == room
+    expect move is :plant(_, memory) and talk.memory == memory
+    @model.follow(before.episode, :rival, talk)
+  } else {
+    @model.follow_usual_move(before, @season, episode)
+  }
+
+  if episode.rivals is some(talk) { @reactions.extend(talk.reactions) }
+}
+
+fn Trial.check_totals(self) {
+  expect @season.lies_left() == 2 - @model.lied_about.size
+  for i, account in @model.accounts { expect @season.recall(i).is_complete == account.is_uncovered }
+  for relative in Relative.all {
+    expect @season.standing(relative).trust == @model.trust[Int(relative)]
+    expect @season.is_convinced(relative) == @model.is_convinced(relative)
+    expect @season.standing(relative).has_caught_rival == @model.caught_him.has(relative)
+  }
 }
 
 test "a whole season agrees with a plain account of the rules" (seed: u32, steps: [Step; 12]) {
@@ -299,7 +331,7 @@ test "so do seasons that are full of attempts to lie, in which every kind of cat
       else => Step.play_well
     })
 
-    reactions.extend(check_season(u32(seed), steps).0)
+    reactions.extend(check_season(u32(seed), steps).reactions)
   }
 
   expect reactions.any(each => each.response is :caught_you(_) and each.standing.has_caught_rival)
@@ -319,7 +351,7 @@ test "so do seasons in which the player digs and lies late, and every kind of re
       Step.dig_and_plant(Relative.all[rng.below(5)], rng.below(24))
     })
 
-    refusals.extend(check_season(u32(seed), steps).1)
+    refusals.extend(check_season(u32(seed), steps).refusals)
   }
 
   expect refusals.has(:none_left) and refusals.has(:already_told)
