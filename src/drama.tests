@@ -44,7 +44,7 @@ test "a doubtful relative names the way out" {
   expect text.contains("I told Dr. Lazlo in 1970. [memory 1, 1 way out: +3, so trust is 3]")
 }
 
-test "she doubts the rival in the same way, and counts what she doesn't name" {
+test "a relative who doubts the rival names three ways out, and counts the rest" {
   text = blanche_on(
     [:papers(:blanche), :press(:tattler), :outsider(:chauffeur), :outsider(:doctor)],
     :rival,

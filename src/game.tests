@@ -245,14 +245,14 @@ test "a lie reaches the rival with just the luck that a secret would" (seed: u32
   expect lying.gatherings == honest.gatherings
 }
 
-test "he doesn't fall for a lie when nobody is left to catch him, then or later" {
+test "the rival doesn't fall for a lie when nobody is left to catch him, then or later" {
   var game = game_with([secret_of([:conrad]), secret_of([:conrad])])
   expect plant_for(edit game, [:conrad], 0).rivals is some(talk) and talk.is_lie
   expect plant_for(edit game, [:conrad], 1).rivals is none
   while game.ending() is none { expect game.play(:wait).rivals is none }
 }
 
-test "a relative who has caught him ignores his second lie, and gets nothing more back" {
+test "a relative who has caught the rival ignores his second lie, and gets nothing more back" {
   var game = game_with([secret_of([:conrad]), secret_of([:conrad, :delphine])])
   _ = plant_for(edit game, [:conrad], 0)
   talk =

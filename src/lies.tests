@@ -49,7 +49,7 @@ test "a lie is refused for nothing if the player knows that it would be caught" 
   expect house.starts_with("=== EPISODE 1 ") and house.ends_with("Lies left: 2.")
 }
 
-test "a relative who has heard the true memory is still known to be able to check it" {
+test "a lie is still refused once a relative who can check it has heard the true memory" {
   var show = season_after(["tell a 19"])
   expect ask(edit show, "plant augusta 19").starts_with("Augusta can check that one")
 }
@@ -69,7 +69,7 @@ test "a lie is refused for nothing if the rival has said the true memory" {
   expect ask(edit show, "plant delphine 7") == has_the_true_one
 }
 
-test "or if the player knows that it was published, which uncovers nothing" {
+test "a lie is refused if the memory is known to be published, and that uncovers nothing" {
   var show = season_after([])
   expect ask(edit show, "plant blanche 12") == has_the_true_one
   expect ask(edit show, "look").contains("Blanche trust 0 of 7")
@@ -80,14 +80,14 @@ test "or if the player knows that it was published, which uncovers nothing" {
   expect ask(edit show, "plant conrad 6") == "Conrad can check that one, and would catch you."
 }
 
-test "or if all who can check it are convinced" {
+test "a lie is refused for nothing if all who can check the memory are convinced" {
   var show = season_after(["tell a 19", "tell a 17", "dig 18"])
   expect ask(edit show, "plant blanche 18") == nobody_is_left
   house = ask(edit show, "look")
   expect house.starts_with("=== EPISODE 3 ") and house.ends_with("Lies left: 2.")
 }
 
-test "or if they have all caught him already" {
+test "a lie is refused if all who can check the memory have caught the rival already" {
   var show = season_after(["plant blanche 19", "dig 9"])
   expect ask(edit show, "plant blanche 9") == nobody_is_left
 
@@ -125,7 +125,7 @@ test "the rival repeats a lie in the first of the best rooms, and gives back wha
   expect history.contains("It could move Conrad and Delphine. Your lie: \"I confessed nothing")
 }
 
-test "those who have caught him are never moved by him, and he doesn't seek them out" {
+test "the rival never moves those who have caught him, and doesn't seek them out" {
   var show = season_after([])
   text = ask(edit show, "plant blanche 19")
   expect text.contains("corners Augusta and Everett in the library.")
@@ -143,7 +143,7 @@ test "those who have caught him are never moved by him, and he doesn't seek them
   }
 }
 
-test "he doesn't fall for a lie if he has the true memory" {
+test "the rival doesn't fall for a lie if he has the true memory" {
   var show = season_after([])
   text = ask(edit show, "plant blanche 6")
   expect show.season.memories[5].testimony.lie_informer is not none
@@ -152,7 +152,7 @@ test "he doesn't fall for a lie if he has the true memory" {
   expect not wait_to_the_end(edit show).contains(show.season.memories[5].false_words)
 }
 
-test "he never says a lie that nobody carried to him" {
+test "the rival never says a lie that nobody carried to him" {
   var show = season_after(["tell a 19"])
   text = ask(edit show, "plant blanche 1")
   expect show.season.memories[0].testimony.lie_informer is none
@@ -161,7 +161,7 @@ test "he never says a lie that nobody carried to him" {
   expect not wait_to_the_end(edit show).contains(show.season.memories[0].false_words)
 }
 
-test "catching him can convince a relative, even one who has heard the true memory" {
+test "catching the rival can convince a relative, even one who has heard the true memory" {
   var show = season_after(["tell a 19", "tell b 4", "tell c 5", "tell d 8", "tell b 3"])
   text = ask(edit show, "plant delphine 4")
   expect text.contains("corners Blanche on the terrace.")
@@ -171,7 +171,7 @@ test "catching him can convince a relative, even one who has heard the true memo
   expect show.season.episode == 7 and show.season.lies_left() == 1
 }
 
-test "the ending traces a lie that he repeated" {
+test "the ending traces a lie that the rival repeated" {
   var show = season_after(["plant blanche 19"])
   expect wait_to_the_end(edit show).contains(
     "Your lie: \"I had no idea of the way out, so I bribed the canary.\" "

@@ -316,11 +316,11 @@ fn Trial.check_totals(self) {
   }
 }
 
-test "a whole season agrees with a plain account of the rules" (seed: u32, steps: [Step; 12]) {
+test "a whole season agrees with a plain model of the rules" (seed: u32, steps: [Step; 12]) {
   _ = check_season(seed, steps)
 }
 
-test "so do seasons that are full of attempts to lie, in which every kind of catch comes up" {
+test "seasons that are full of lies agree with the model, and have every kind of catch" {
   set_time_limit(120s)
   var reactions = List<Reaction>()
   for seed in 0..300 {
@@ -340,7 +340,7 @@ test "so do seasons that are full of attempts to lie, in which every kind of cat
   expect reactions.any(each => each.response is :has_caught_him)
 }
 
-test "so do seasons in which the player digs and lies late, and every kind of refusal comes up" {
+test "seasons with digs and late lies agree with the model, and have every kind of refusal" {
   set_time_limit(120s)
   var refusals = List<LieRefusal>()
   for seed in 0..200 {

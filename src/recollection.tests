@@ -50,7 +50,7 @@ test "once the history is uncovered, a forecast is the verdict itself" {
   expect forecast_of(detail, was_dug: true, listener) == (detail.verdict(listener), :sure)
 }
 
-test "until then it's the best to hope for, even of a relative who isn't known to have it" {
+test "while the history is hidden, a forecast is the best to hope for from any relative" {
   detail = leaky_detail()
   best: Verdict = :doubtful([:papers(:delphine)])
   expect forecast_of(detail, was_dug: false, :delphine) == (best, :may_have_more_ways)

@@ -22,7 +22,7 @@ test "a rehearsal gives a line for each relative in the room, and costs nothing"
   expect house.ends_with("Digs left: 4. Lies left: 2.")
 }
 
-test "it counts the ways out" {
+test "a rehearsal counts the ways out" {
   var show = season_after(["dig 13"])
   text = ask(edit show, "rehearse conrad 13")
   expect text.starts_with("You rehearse for Conrad and Delphine at the stables.")
@@ -33,7 +33,7 @@ test "it counts the ways out" {
     == List.filled(2, "memory 23, 4 ways out: 0, so trust would be 0")
 }
 
-test "an outsider in earshot is named, and hears nothing" {
+test "an outsider in earshot of a rehearsal is named, and hears nothing" {
   var show = season_after(["dig 1"])
   text = ask(edit show, "rehearse blanche 1")
   expect text.starts_with(
@@ -43,7 +43,7 @@ test "an outsider in earshot is named, and hears nothing" {
   expect ask(edit show, "recall 1").contains("Nobody has ever breathed a word of it.")
 }
 
-test "it says who would be convinced, without convincing them" {
+test "a rehearsal says who would be convinced, without convincing them" {
   var show = season_after(["tell a 19"])
   expect ask(edit show, "rehearse augusta 19")
     .ends_with("[memory 19, heard it before: 0, so trust would be 2]")
@@ -61,7 +61,7 @@ test "it says who would be convinced, without convincing them" {
   expect refusal == ask(edit show, "tell augusta 17")
 }
 
-test "what the rival has said is a way out, and trust alone would convince nobody" {
+test "a rehearsal counts the rival's words as a way out, and convinces nobody on trust alone" {
   var show = season_after(["tell d 2", "tell d 7"])
   expect ask(edit show, "rehearse delphine 13").ends_with(
     "CONRAD [memory 13, 2 ways out: +2, so trust would be 5] "
@@ -69,14 +69,14 @@ test "what the rival has said is a way out, and trust alone would convince nobod
   )
 }
 
-test "it's the true memory that is rehearsed, even after a lie about it" {
+test "a rehearsal uses the true memory, even after a lie about it" {
   var show = season_after(["plant blanche 5"])
   text = ask(edit show, "rehearse blanche 5")
   expect text.contains("We lived for three days on cocktail onions.")
   expect tallies(text) == ["memory 5, no way out: +5, so trust would be 2"]
 }
 
-test "mistakes are answered as they are for tell, and r and re still recall" {
+test "a mistake in a rehearsal is answered as it is for tell, and r and re mean recall" {
   var show = season_after([])
   for line in ["rehearse", "rehearse augusta"] {
     expect ask(edit show, line) == "That line goes: rehearse NAME N"
@@ -108,7 +108,7 @@ test "a season goes on just as it would have without its rehearsals" {
   expect plain.is_over()
 }
 
-test "a memory whose missing years are hidden gets a range" {
+test "rehearsing a memory whose missing years are hidden gives a range" {
   var show = season_after([])
   expect printed(edit show, "rehearse augusta 9").last_items(4) == [
     "  AUGUSTA   [memory 9, may not know it: 0 to +5, so trust would be 0 to 5]",
@@ -129,7 +129,7 @@ test "a memory whose missing years are hidden gets a range" {
   )
 }
 
-test "but not for a relative who has shown that they can't check it" {
+test "a rehearsal is exact for a relative who has shown that they can't check the memory" {
   var show = season_after(["{each("tell", "plant")} blanche 6"])
   expect ask(edit show, "recall 6").contains("You don't know what became of it")
   expect ask(edit show, "rehearse blanche 6")

@@ -1,4 +1,4 @@
-test "his homework covers the press, one outsider and one relative's papers" {
+test "the rival's homework covers the press, one outsider and one relative's papers" {
   (holder, learns): (Holder, Bool) = each(
     (:press(:true_heirs), true),
     (:outsider(:doctor), true),
@@ -37,13 +37,13 @@ fn measured_chance(relatives: [Relative], bystander: Outsider?) -> Int {
   leaks / 10
 }
 
-test "each relative informs with their own chance" {
+test "each relative tells the rival with their own chance" {
   for (relative, percent) in relatives_chances {
     expect (measured_chance([relative], none) - percent * 100).abs() < 50
   }
 }
 
-test "every outsider informs with the same chance" {
+test "every outsider tells the rival with the same chance" {
   for outsider in Outsider.all {
     expect (measured_chance([], outsider) - outsiders_chance * 100).abs() < 50
   }

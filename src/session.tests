@@ -4,7 +4,7 @@ import ./helpers { ask, printed, season_after, tallies, wait_to_the_end }
 import ./stand_ins { Turn, erratic_season }
 import ./worlds { Rewrite, other_world }
 
-test "a season with no lie in it has the tallies that it always had" {
+test "seven memories and five waits in season 1 bring these exact tallies, and a loss" {
   var show = season_after([]), text = ""
   for words in ["a 19", "b 4", "c 5", "d 8", "b 3", "d 16", "d 1"] {
     text.add(ask(edit show, "tell {words}"))

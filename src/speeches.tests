@@ -187,7 +187,7 @@ test "every reply says what the record held at the time, to the right man" (seed
   _ = play_and_check(seed)
 }
 
-test "those replies include every kind of objection, to both claimants" {
+test "the replies of 200 seasons match the record, and give both claimants every objection" {
   set_time_limit(120s)
   var yours = "", rivals = ""
   for seed in 0..200 {

@@ -14,7 +14,7 @@ test "the rival waits for the player to leave a room before he speaks in it" {
     .has("MEANWHILE, the other Dorian corners Augusta and Everett in the library.")
 }
 
-test "one whom he convinces himself does greet him" {
+test "a relative whom the player convinces in person greets him" {
   var show = season_after(["tell a 19"])
   expect ask(edit show, "tell a 17").contains(
     "Augusta rises from the wheelchair that she has never needed. \"Dorian. You are late.\" "

@@ -26,12 +26,12 @@ test "a memory is worth 5, 3, 2, 1 and then nothing as its ways out grow" {
   }
 }
 
-test "a relative who was told years ago can check it" {
+test "a relative who was told a memory years ago can check it" {
   expect passed_to([]).verdict(:conrad) == :cannot_check
   expect passed_to([:relative(:conrad)]).verdict(:conrad) == :certain
 }
 
-test "hearing it from a claimant doesn't let a relative check it" {
+test "hearing a memory from a claimant doesn't let a relative check it" {
   var detail = passed_to([])
   _ = detail.say(first, [:conrad], none)
   expect detail.verdict(:conrad) == :cannot_check

@@ -1,7 +1,7 @@
 #!/bin/sh
-# A season with no lie in it plays as it did before there were lies. The checksum covers every
-# room, speech, tally and ending of 100 seasons. If a line is reworded, compare the old output with
-# the new before you take a new one.
+# The same seed and moves go on giving the same season. The checksum covers every room, speech,
+# tally, dig and ending of 100 seasons in which nobody lies, and leaves out the opening and the count
+# of lies. If you mean to change the output, compare the old with the new before you take a new one.
 set -eu
 
 moves() {
