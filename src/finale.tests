@@ -1,4 +1,4 @@
-import ./helpers { drawn, flattened, scenes }
+import ./helpers { ask, drawn, flattened, printed, scenes, season_after }
 import ./stand_ins { erratic_season }
 
 fn finale_of(season: Game, ending: Ending) -> Text {
@@ -57,4 +57,19 @@ test "a rival who only ever repeated a lie did find something to say" {
   text = finale_of(season, :cast_out)
   expect text.contains("HOW HE KNEW Your lie: \"It snowed.\"")
   expect not text.contains("It rained.") and not text.contains("never found")
+}
+
+test "the ending names a relative who is alone on the player's side" {
+  var show = season_after(["tell a 19", "tell a 17"])
+  for _ in 0..9 { _ = printed(edit show, "wait") }
+  expect ask(edit show, "wait").contains("You have only Augusta on your side.")
+}
+
+test "the ending has no sources to show if the rival never spoke" {
+  var show = season_after([], seed: 588)
+  for _ in 0..11 { _ = printed(edit show, "wait") }
+  lines = printed(edit show, "wait")
+  expect lines.has("He never found a single thing to say.")
+  expect not flattened(lines).contains("HOW HE KNEW")
+  expect lines[lines.size - 1] == "You have lost, with 0 of 5 convinced after 12 episodes."
 }

@@ -1,4 +1,5 @@
 // Lies, as the player sees them. A case is played in season 1 unless it names another.
+import ./cast { Relative }
 import ./helpers { ask, season_after, tallies, wait_to_the_end }
 
 test "a relative who can check a lie catches the player, and the truth is worth as much as ever" {
@@ -102,6 +103,22 @@ test "a lie that is only hopeless for a hidden reason is accepted" {
 
   show = season_after(["tell a 19", "tell a 17"])
   expect ask(edit show, "plant blanche 18").contains("[lie 18, ")
+}
+
+test "while its history is hidden, a lie is accepted even if the player can rule out every catcher" {
+  var show = season_after(["plant blanche 19"])
+  for relative in [Relative.augusta, :everett] {
+    expect show.season.standing(relative).has_caught_rival
+  }
+
+  expect ask(edit show, "tell c 17").contains("racehorse. [memory 17, can't check it: ")
+  expect ask(edit show, "tell d 17").contains("I can't tell. [memory 17, can't check it: ")
+  expect ask(edit show, "recall 17").contains("You don't know what became of it")
+
+  // Blanche is the last who might have caught him, and she is in the room.
+  text = ask(edit show, "plant b 17")
+  expect text.starts_with("You find Blanche and Conrad ")
+  expect tallies(text)[0] == "lie 17, can't check it: 0, so trust is 0"
 }
 
 test "the rival repeats a lie in the first of the best rooms, and gives back what he took" {

@@ -1,5 +1,5 @@
 import ./game { Game }
-import ./helpers { drawn }
+import ./helpers { ask, drawn, printed, season_after }
 
 test "the house shows each relative once, under their room" {
   season = Game.new(1)
@@ -34,6 +34,20 @@ test "a memory drops off a relative's list once they have heard it" {
   _ = season.play(:tell(:augusta, memory))
   expect not drawn((edit out) => memories(edit out, View.new(season), :augusta))
     .any(line => line.ends_with(words))
+}
+
+test "the house and a relative's list both say when nothing is known that could move them" {
+  var show = season_after(["t c 17", "t c 5", "t c 22", "t c 9"], seed: 1100)
+  house = printed(edit show, "look")
+  at = house.find_where(line => line.starts_with("  Conrad ")) else panic("Conrad is at home")
+  expect house[at + 1].trim() == "nothing left that you know of"
+  expect ask(edit show, "m c") == "You can think of nothing that would move them."
+}
+
+test "the house names those who are convinced, just above the digs" {
+  var show = season_after(["tell a 19", "tell a 17"])
+  expect printed(edit show, "look").last_items(3)
+    == ["Convinced: Augusta.", "Digs left: 5.", "Lies left: 2."]
 }
 
 test "the opening and the help explain lies" {

@@ -71,6 +71,29 @@ test "mistakes and lookups leave the season as it was" {
   expect show.season.episode == 1 and show.season.digs_left() == 5 and not show.is_over()
 }
 
+test "a name that isn't a relative's gets the list of relatives, even beside a bad number" {
+  var show = season_after([])
+  expect ask(edit show, each("tell sven 1", "memories zed", "tell zed 99"))
+    == "Your relatives are Augusta, Blanche, Conrad, Delphine and Everett."
+}
+
+test "a command with the wrong number of words gets its usage, and the game goes on" {
+  (line, usage): (Str, Str) = each(
+    ("q now", "quit"),
+    ("quit now", "quit"),
+    ("dig", "dig N"),
+    ("memories a b", "memories [NAME]"),
+  )
+  var show = season_after([])
+  expect printed(edit show, line) == ["That line goes: {usage}"]
+  expect not show.is_over()
+}
+
+test "help ignores the words that follow it" {
+  var show = season_after([])
+  expect printed(edit show, "help me") == printed(edit show, "help")
+}
+
 type Typed =
   | anything(Text)
   | tell(Relative, u8)
@@ -121,6 +144,15 @@ test "digging reveals a memory's missing years, and takes no episode" {
   expect report.ends_with(printed(edit show, "recall {leaky + 1}").join("\n"))
   expect ask(edit show, "dig {leaky + 1}").starts_with("You already know")
   expect show.season.episode == 1 and show.season.digs_left() == 4
+}
+
+test "a sixth dig is refused, and one that's already been made says so instead" {
+  var show = season_after(["dig 1", "dig 2", "dig 3", "dig 4", "dig 5"])
+  expect ask(edit show, "dig 6") == "Your detective has stopped answering the telephone."
+  expect ask(edit show, "dig 1") == `You already know where that one has been. Try "recall 1".`
+
+  house = printed(edit show, "look")
+  expect house[0].starts_with("=== EPISODE 1 ") and house.has("Digs left: 0.")
 }
 
 test "a dig doesn't say that nobody talked, of a memory that the rival has bought" {

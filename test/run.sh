@@ -39,5 +39,10 @@ status=0
 [ "$status" = 1 ] || { echo "expected unreadable input to exit with 1, not $status"; exit 1; }
 expect_text 'prove-that-its-you: '
 
+# Nor is output that can't be written.
+status=0
+"$PROGRAM" --seed 1 < /dev/null > /dev/full 2> out || status=$?
+[ "$status" = 101 ] || { echo "expected a full device to exit with 101, not $status"; exit 1; }
+
 "$PROGRAM" --help > out
 expect_text '--seed'
