@@ -6,6 +6,7 @@ import ./parts { part_of }
 import ./rehearsal { Outlook, Rehearsal }
 import ./testimony { Verdict }
 import ./trail { Passage }
+import ./trust { lie_penalty }
 import ./view { KnownMemory }
 import ./wording { Voice, capitalized, names_of, signed }
 
@@ -117,7 +118,7 @@ fn tally(speaker: Claimant, talk: Conversation, reaction: Reaction) -> Text {
   (reason, change): (Text, Int) = match reaction.response {
     :judged(verdict) =>
       (grounds(verdict), if speaker == :you { verdict.points() } else { -verdict.points() })
-    :caught_you(_) => ("caught you", -game.lie_penalty)
+    :caught_you(_) => ("caught you", -lie_penalty)
     :caught_him(_, refund) => ("caught him", refund)
     :has_caught_him => ("has caught him", 0)
   }

@@ -3,6 +3,7 @@ import ./past
 import ./recollection { Forecast, Recollection }
 import ./testimony { Testimony }
 import ./trail { Trail }
+import ./trust { Standing }
 
 // Returns what Blanche says, on one line, about a detail that she passed to each of these.
 fn blanche_on(ways: [Holder], speaker: Claimant, trust: Int) -> Text {
@@ -20,7 +21,7 @@ fn blanche_on(ways: [Holder], speaker: Claimant, trust: Int) -> Text {
   }
 
   verdict = detail.verdict(:blanche)
-  standing = game.Standing { trust, has_heard_secret: verdict is :certain }
+  standing = Standing { trust, has_heard_secret: verdict is :certain }
   talk = Conversation {
     memory: 0,
     gathering: Gathering { room: :terrace, relatives: [:blanche], bystander: :medium },
@@ -67,7 +68,7 @@ test "a relative who has heard it before says from whom" {
   reaction = Reaction {
     listener: :augusta,
     response: :judged(:heard_before(scene)),
-    standing: game.Standing {},
+    standing: Standing {},
   }
 
   expect reply(Voice { speaker: :augusta }, [], 2, reaction)
@@ -76,7 +77,7 @@ test "a relative who has heard it before says from whom" {
 
 test "a rehearsal gives no range if the known ways out already leave nothing to earn" {
   verdict: Verdict = :doubtful(cast.Outsider.all.map(outsider => Holder.outsider(outsider)))
-  standing = game.Standing { trust: -3 }
+  standing = Standing { trust: -3 }
   var outlook = Outlook {
     listener: :blanche,
     forecast: Forecast { verdict, certainty: :may_have_more_ways },

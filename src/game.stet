@@ -4,23 +4,19 @@ import ./cast { Claimant, Gathering, Outsider, Relative, Room, Scene }
 import ./recollection { Recollection, is_uncovered, visible_part }
 import ./past { Memory }
 import ./rival
-import ./testimony { Catch, Hearing, Lie, Verdict }
+import ./testimony { Catch, Lie, Verdict }
 import ./trail { Passage, is_source, was_secret_until }
+import ./trust {
+  Standing, believes, doubters, gains_just, had_secret, is_wary, keeps_faith, own_trust, trust_in,
+  trust_needed,
+}
 
 pub const last_episode = 12
-pub const trust_needed = 7
 pub const dig_allowance = 5
 pub const lie_allowance = 2
-pub const lie_penalty = 3
 
 const pair_percent = 35
 const bystander_percent = 35
-
-// Trust goes up with what the player says, and down with each lie that he is caught in. It also
-// goes down with what the rival says, unless the relative has caught him in one.
-pub data Standing { trust: Int = 0, has_heard_secret: Bool = false, has_caught_rival: Bool = false }
-
-pub fn Standing.is_convinced(self) -> Bool { @trust >= trust_needed and @has_heard_secret }
 
 // A memory is named by its position in the game's list.
 pub type Move =
@@ -120,43 +116,6 @@ fn trust_on_offer(memories: [Memory], relative: Relative) -> Int {
   memories.sum(memory => memory.testimony.verdict(relative).points())
 }
 
-// What these hearings have earned one claimant from this relative.
-pub spec fn earned_in(hearings: [Hearing], speaker: Claimant, relative: Relative) -> Int {
-  hearings.sum(hearing => {
-    if hearing.listener == relative and hearing.scene.speaker == speaker {
-      hearing.verdict.points()
-    } else {
-      0
-    }
-  })
-}
-
-pub spec fn earned(memories: [Memory], speaker: Claimant, relative: Relative) -> Int {
-  memories.sum(memory => earned_in(memory.testimony.hearings, speaker, relative))
-}
-
-pub spec fn caught_in(catches: [Catch], liar: Claimant, relative: Relative) -> Int {
-  catches.count(caught => caught.catcher == relative and caught.liar == liar)
-}
-
-pub spec fn times_caught(memories: [Memory], liar: Claimant, relative: Relative) -> Int {
-  memories.sum(memory => caught_in(memory.testimony.catches, liar, relative))
-}
-
-pub spec fn is_wary(memories: [Memory], relative: Relative) -> Bool {
-  times_caught(memories, :rival, relative) > 0
-}
-
-// The trust that the player would have if he had no rival.
-pub spec fn own_trust(memories: [Memory], relative: Relative) -> Int {
-  earned(memories, :you, relative) - 3 * times_caught(memories, :you, relative)
-}
-
-pub spec fn trust_in(memories: [Memory], relative: Relative) -> Int {
-  own_trust(memories, relative)
-    - if is_wary(memories, relative) { 0 } else { earned(memories, :rival, relative) }
-}
-
 pub spec fn lies_told(memories: [Memory]) -> Int {
   memories.count(memory => memory.testimony.lie is not none)
 }
@@ -169,53 +128,8 @@ pub spec fn are_worth_the_same(before: [Memory], after: [Memory]) -> Bool {
   }
 }
 
-pub spec fn made_certain(hearings: [Hearing], relative: Relative) -> Bool {
-  any hearing in hearings { hearing.listener == relative and hearing.verdict is :certain }
-}
-
-pub spec fn had_secret(memories: [Memory], relative: Relative) -> Bool {
-  any memory in memories { made_certain(memory.testimony.hearings, relative) }
-}
-
-pub spec fn believes(memories: [Memory], relative: Relative) -> Bool {
-  trust_in(memories, relative) >= 7 and had_secret(memories, relative)
-}
-
-pub spec fn doubters(memories: [Memory]) -> [Relative] {
-  Relative.all.filter(relative => not believes(memories, relative))
-}
-
 pub fn Game.standing(self, relative: Relative) -> Standing {
-  claim result.trust == trust_in(@memories, relative)
-  claim result.has_heard_secret == had_secret(@memories, relative)
-  claim result.has_caught_rival == is_wary(@memories, relative)
-
-  // Once they have caught the rival, nothing that he has said or says comes off their trust.
-  claim if result.has_caught_rival { result.trust == own_trust(@memories, relative) }
-
-  var standing = Standing {}, taken = 0
-  for memory in @memories {
-    for hearing in memory.testimony.hearings {
-      if hearing.listener != relative { continue }
-      match hearing.scene.speaker {
-        :you => standing.trust += hearing.verdict.points()
-        :rival => taken += hearing.verdict.points()
-      }
-
-      if hearing.verdict is :certain { standing.has_heard_secret = true }
-    }
-
-    for caught in memory.testimony.catches {
-      if caught.catcher != relative { continue }
-      match caught.liar {
-        :you => standing.trust -= lie_penalty
-        :rival => standing.has_caught_rival = true
-      }
-    }
-  }
-
-  if not standing.has_caught_rival { standing.trust -= taken }
-  standing
+  trust.standing_of(@memories, relative)
 }
 
 pub fn Game.is_convinced(self, relative: Relative) -> Bool {
@@ -459,7 +373,7 @@ fn Game.plant(edit self, memory: Int, gathering: Gathering) -> Conversation {
   }
 
   prove every relative: Relative { keeps_faith(old @memories, @memories, relative) } by {
-    more_catches_keep_trust(old @memories, @memories, memory, catches, :you, relative)
+    trust.more_catches_keep_trust(old @memories, @memories, memory, catches, :you, relative)
   }
 
   reactions = gathering.relatives.map(listener => Reaction {
@@ -544,7 +458,7 @@ fn Game.repeat_lie(edit self, memory: Int, gathering: Gathering) -> Conversation
     keeps_faith(old @memories, @memories, relative)
       and own_trust(@memories, relative) == own_trust(old @memories, relative)
   } by {
-    more_catches_keep_trust(old @memories, @memories, memory, catches, :rival, relative)
+    trust.more_catches_keep_trust(old @memories, @memories, memory, catches, :rival, relative)
   }
 
   var reactions = List<Reaction>()
@@ -591,13 +505,13 @@ fn Game.converse(edit self, speaker: Claimant, memory: Int, gathering: Gathering
     keeps_faith(old @memories, @memories, relative)
       and (speaker == :you or own_trust(@memories, relative) == own_trust(old @memories, relative))
   } by {
-    more_hearings_keep_trust(old @memories, @memories, memory, hearings, speaker, relative)
+    trust.more_hearings_keep_trust(old @memories, @memories, memory, hearings, speaker, relative)
   }
 
   prove if speaker == :you {
     every hearing in hearings { gains_just(old @memories, @memories, hearing) }
   } by {
-    own_hearings_add_up(old @memories, @memories, memory, hearings)
+    trust.own_hearings_add_up(old @memories, @memories, memory, hearings)
   }
 
   reactions = hearings.map(hearing => {
@@ -635,113 +549,4 @@ fn Game.gather(edit self) {
   }
 
   @gatherings.sort_by(gathering => Int(gathering.relatives[0]))
-}
-
-// The relative stays convinced, and stays wary of the rival, if they were.
-spec fn keeps_faith(before: [Memory], after: [Memory], relative: Relative) -> Bool {
-  (not believes(before, relative) or believes(after, relative))
-    and (not is_wary(before, relative) or is_wary(after, relative))
-}
-
-// What's added to one memory's record is added to the totals.
-proof fn totals_grow(
-  before: [Memory],
-  after: [Memory],
-  at: Int,
-  hearings: [Hearing],
-  catches: [Catch],
-  relative: Relative,
-) {
-  require 0 <= at < before.size and after == before.with_item_at(at, after[at])
-  require after[at].testimony.hearings == before[at].testimony.hearings + hearings
-  require after[at].testimony.catches == before[at].testimony.catches + catches
-  claim every who: Claimant {
-    earned(after, who, relative)
-      == earned(before, who, relative) + earned_in(hearings, who, relative)
-  }
-
-  claim every who: Claimant {
-    times_caught(after, who, relative)
-      == times_caught(before, who, relative) + caught_in(catches, who, relative)
-  }
-
-  claim if had_secret(before, relative) { had_secret(after, relative) }
-}
-
-// Hearings that are added to one memory can only shake a relative if the rival is speaking to them,
-// and they haven't caught him.
-proof fn more_hearings_keep_trust(
-  before: [Memory],
-  after: [Memory],
-  at: Int,
-  added: [Hearing],
-  speaker: Claimant,
-  relative: Relative,
-) {
-  require 0 <= at < before.size and after == before.with_item_at(at, after[at])
-  require after[at].testimony.hearings == before[at].testimony.hearings + added
-  require after[at].testimony.catches == before[at].testimony.catches
-  require every hearing in added { hearing.scene.speaker == speaker }
-  claim is_wary(after, relative) == is_wary(before, relative)
-  claim if speaker == :rival { own_trust(after, relative) == own_trust(before, relative) }
-  claim if believes(before, relative)
-      and (speaker == :you or every hearing in added { hearing.listener != relative }) {
-    believes(after, relative)
-  }
-
-  totals_grow(before, after, at, added, [], relative)
-  prove earned_in(added, :you, relative) >= 0
-}
-
-spec fn gains_just(before: [Memory], after: [Memory], hearing: Hearing) -> Bool {
-  trust_in(after, hearing.listener) == trust_in(before, hearing.listener) + hearing.verdict.points()
-    and had_secret(after, hearing.listener)
-      == (had_secret(before, hearing.listener) or hearing.verdict is :certain)
-}
-
-// When the player speaks to a room, each listener gains just what their own verdict earns.
-proof fn own_hearings_add_up(before: [Memory], after: [Memory], at: Int, added: [Hearing]) {
-  require 0 <= at < before.size and after == before.with_item_at(at, after[at])
-  require after[at].testimony.hearings == before[at].testimony.hearings + added
-  require after[at].testimony.catches == before[at].testimony.catches
-  require every hearing in added { hearing.scene.speaker == :you }
-  require added.all_distinct(hearing => hearing.listener)
-  claim every hearing in added { gains_just(before, after, hearing) }
-
-  prove every i in 0..added.size { gains_just(before, after, added[i]) } by {
-    totals_grow(before, after, at, added, [], added[i].listener)
-    only_hearing_counts(added, i)
-  }
-}
-
-proof fn only_hearing_counts(hearings: [Hearing], at: Int) {
-  require 0 <= at < hearings.size and hearings.all_distinct(hearing => hearing.listener)
-  claim earned_in(hearings, hearings[at].scene.speaker, hearings[at].listener)
-    == hearings[at].verdict.points()
-
-  if at < hearings.size - 1 { only_hearing_counts(hearings[..hearings.size - 1], at) }
-}
-
-// Catches that are added to one memory can only shake a relative who catches the player.
-proof fn more_catches_keep_trust(
-  before: [Memory],
-  after: [Memory],
-  at: Int,
-  added: [Catch],
-  liar: Claimant,
-  relative: Relative,
-) {
-  require 0 <= at < before.size and after == before.with_item_at(at, after[at])
-  require after[at].testimony.hearings == before[at].testimony.hearings
-  require after[at].testimony.catches == before[at].testimony.catches + added
-  require every caught in added { caught.liar == liar }
-  claim if is_wary(before, relative) { is_wary(after, relative) }
-  claim if liar == :rival { own_trust(after, relative) == own_trust(before, relative) }
-  claim if believes(before, relative)
-      and (liar == :rival or every caught in added { caught.catcher != relative }) {
-    believes(after, relative)
-  }
-
-  totals_grow(before, after, at, [], added, relative)
-  prove earned(before, :rival, relative) >= 0
 }

@@ -1,8 +1,9 @@
 // What the player can expect from telling a memory. It's worked out from what he knows, so that
 // trying a line is never a free dig.
 import ./cast { Gathering, Relative }
-import ./game { Game, Reaction, Standing }
+import ./game { Game, Reaction }
 import ./recollection { Forecast, bears_out }
+import ./trust { Standing }
 import ./view { View }
 
 // After is where the forecast's verdict would leave the listener, before the rival moves.
@@ -61,7 +62,7 @@ pub fn comes_true(season: Game, asked: Relative, memory: Int) -> ProofOnly<Bool>
     recollection.forecast_holds(
       season.memories[memory].testimony,
       season.dug.has(memory),
-      game.doubters(season.memories),
+      trust.doubters(season.memories),
       outlook.listener,
     )
   }

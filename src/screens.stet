@@ -6,6 +6,7 @@ import ./parts { part_of }
 import ./past { Event }
 import ./recollection { Recollection }
 import ./testimony { Lie, points_for }
+import ./trust { lie_penalty, trust_needed }
 import ./view { View }
 import ./wording { capitalized, listed, names_of, narrator }
 
@@ -73,7 +74,7 @@ pub fn help(edit out: Page) {
   out.line()
   out.paragraph("""
     Your rival is judged in the same way, and what he earns comes off your trust. A relative is
-    convinced for good once their trust is {game.trust_needed} and they have heard a secret from
+    convinced for good once their trust is {trust_needed} and they have heard a secret from
     you.
     """)
   out.line()
@@ -84,7 +85,7 @@ pub fn help(edit out: Page) {
   out.line()
   out.paragraph("""
     You have {game.lie_allowance} LIES a season, about different memories. Each relative in the room
-    who can check the memory catches you, which costs {game.lie_penalty} trust, and the lie goes no
+    who can check the memory catches you, which costs {lie_penalty} trust, and the lie goes no
     further. It's refused, at no cost, if you already know that one of them can.
     """)
   out.line()
@@ -132,9 +133,7 @@ fn prospects(edit out: Page, view: View, relative: Relative) {
   standing = view.standing(relative)
   need = if standing.has_heard_secret { "has heard a secret" } else { "needs a secret" }
   mark = if standing.has_caught_rival { ", has caught him" } else { "" }
-  out.line(
-    "  {relative.title.pad_end(10)}trust {standing.trust} of {game.trust_needed}, {need}{mark}"
-  )
+  out.line("  {relative.title.pad_end(10)}trust {standing.trust} of {trust_needed}, {need}{mark}")
 
   var secrets = List<Text>(), hopes = List<Text>(), leaked = List<Text>()
   for i, memory in view.memories {

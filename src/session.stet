@@ -3,10 +3,11 @@ import ./cast { Relative }
 import ./commands { Command, Mistake }
 import ./drama
 import ./finale
-import ./game { AlreadyConvinced, Game, LieRefusal, Move, believes }
+import ./game { AlreadyConvinced, Game, LieRefusal, Move }
 import ./page { Page }
 import ./rehearsal
 import ./screens
+import ./trust { believes }
 import ./view { View, differ_only_in_hidden }
 import ./wording { names_of }
 

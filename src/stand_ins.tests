@@ -4,6 +4,7 @@ import ./cast { Gathering, Relative }
 import ./game { Game, Move }
 import ./helpers { flattened, printed, season_after }
 import ./session { Session }
+import ./trust { trust_needed }
 
 pub type Style =
   | careless  // says anything that the listener can check
@@ -32,7 +33,7 @@ fn appeal(season: Game, style: Style, gathering: Gathering, memory: Int) -> Int 
   var total = 0
   for listener in listeners {
     standing = season.standing(listener)
-    total += min(tenths, max(game.trust_needed - standing.trust, 0) * 10 + 5)
+    total += min(tenths, max(trust_needed - standing.trust, 0) * 10 + 5)
     if known.best_points() == 5 and not standing.has_heard_secret { total += tenths }
   }
 

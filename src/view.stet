@@ -1,10 +1,11 @@
 // All that the player knows of a season. The screens and the narration are given this, and never
 // the game, so that they have nothing to give away.
 import ./cast { Claimant, Gathering, Relative }
-import ./game { Game, Standing, doubters, had_secret, is_wary, trust_in }
+import ./game { Game }
 import ./past { Event }
 import ./recollection { Recollection, is_uncovered, visible_part }
 import ./testimony { Testimony }
+import ./trust { Standing, doubters, had_secret, is_wary, trust_in }
 
 pub data KnownMemory { event: Event, words: Text, false_words: Text, recollection: Recollection }
 
@@ -111,13 +112,13 @@ pub proof fn view_hides(a: Game, b: Game) {
   // Standings only depend on what has been said aloud, and each memory is recalled alike.
   prove every relative: Relative {
     every who: Claimant {
-      game.earned(a.memories, who, relative) == game.earned(b.memories, who, relative)
+      trust.earned(a.memories, who, relative) == trust.earned(b.memories, who, relative)
     }
   }
 
   prove every relative: Relative {
     every who: Claimant {
-      game.times_caught(a.memories, who, relative) == game.times_caught(b.memories, who, relative)
+      trust.times_caught(a.memories, who, relative) == trust.times_caught(b.memories, who, relative)
     }
   }
 
