@@ -1,8 +1,9 @@
 // The season: who is where in each episode, what gets said, and whom the family believes.
 import random { Rng }
 import ./cast { Claimant, Gathering, Outsider, Relative, Room, Scene }
-import ./recollection { Recollection, is_uncovered, visible_part }
+import ./lie_rules { cannot_lie_in_room, could_trap, move_is_refused_lie }
 import ./past { Memory }
+import ./recollection { Recollection, is_uncovered }
 import ./rival
 import ./testimony { Catch, Lie, Verdict }
 import ./trail { Passage, is_source, was_secret_until }
@@ -45,13 +46,6 @@ pub data Episode { yours: Conversation?, rivals: Conversation? }
 pub type AlreadyConvinced { pub relative: Relative }
 
 pub type DigRefusal = already_known | none_left
-
-pub type LieRefusal =
-  | none_left
-  | already_told
-  | would_be_caught(by: List<Relative>)
-  | rival_has_truth
-  | nobody_to_catch_him
 
 pub type Ending = embraced | divided | cast_out
 
@@ -194,90 +188,6 @@ pub fn Game.lies_left(self) -> Int {
   lie_allowance - @memories.count(memory => memory.testimony.lie is not none)
 }
 
-// The player knows that the rival has the true memory, or that nobody is left to catch him.
-spec fn is_known_to_be_hopeless(season: Game, memory: Int) -> Bool {
-  require 0 <= memory < season.memories.size
-
-  detail = season.memories[memory].testimony
-  uncovered = is_uncovered(detail, season.dug.has(memory))
-  (any hearing in detail.hearings { hearing.scene.speaker == :rival })
-    or (any passage in visible_part(detail.trail.passages, uncovered) { passage.to is :press(_) })
-    or every relative: Relative {
-      believes(season.memories, relative)
-        or is_wary(season.memories, relative)
-        or uncovered and not detail.trail.can_check(relative)
-    }
-}
-
-// The player has no lies left or has told this one, or he knows that it can't work or that someone
-// in the room can check it.
-pub spec fn forbids_lie(season: Game, memory: Int, gathering: Gathering) -> Bool {
-  require 0 <= memory < season.memories.size
-
-  detail = season.memories[memory].testimony
-  known = visible_part(detail.trail.passages, is_uncovered(detail, season.dug.has(memory)))
-  lies_told(season.memories) == 2
-    or detail.lie is not none
-    or is_known_to_be_hopeless(season, memory)
-    or any relative in gathering.relatives {
-      any passage in known {
-        passage.to == :relative(relative) and passage.when is :year(_)
-      }
-    }
-}
-
-// The rival lacks the true memory, and someone who will still listen to him can check it. This goes
-// by the whole record, including what's hidden.
-pub spec fn could_trap(memories: [Memory], memory: Int) -> Bool {
-  require 0 <= memory < memories.size
-
-  truth = memories[memory].testimony.trail
-  not truth.has_reached(:claimant(:rival)) and any relative: Relative {
-    truth.can_check(relative)
-      and not believes(memories, relative)
-      and not is_wary(memories, relative)
-  }
-}
-
-// Returns why the player can't lie about a memory to this room. It goes only by what he knows.
-pub fn Game.lie_refusal(self, memory: Int, gathering: Gathering) -> LieRefusal? {
-  require 0 <= memory < @memories.size
-  claim (result is not none) == forbids_lie(self, memory, gathering)
-
-  // A lie that's refused as hopeless could never have trapped the rival.
-  claim if result is some(:rival_has_truth | :nobody_to_catch_him) {
-    not could_trap(@memories, memory)
-  }
-
-  // What he's told is true, even of what's hidden.
-  spec truth = @memories[memory].testimony.trail
-  claim if result is some(:rival_has_truth) { truth.has_reached(:claimant(:rival)) }
-  claim if result is some(:nobody_to_catch_him) {
-    every relative: Relative {
-      if truth.can_check(relative) {
-        believes(@memories, relative) or is_wary(@memories, relative)
-      }
-    }
-  }
-
-  if @lies_left() <= 0 { return :none_left }
-  known = @recall(memory)
-  if known.lie is not none { return :already_told }
-  checkers = gathering.relatives.filter(relative => known.is_known_to(relative))
-  if not checkers.is_empty() { return :would_be_caught(checkers) }
-  if known.shows_that_rival_has_it() { return :rival_has_truth }
-  has_catcher = @unconvinced()
-    .any(relative => known.might_be_known_to(relative) and not @standing(relative).has_caught_rival)
-  if has_catcher { none } else { :nobody_to_catch_him }
-}
-
-pub spec fn is_forbidden_lie(season: Game, move: Move) -> Bool {
-  move is :plant(listener, memory)
-    and 0 <= memory < season.memories.size
-    and season.gatherings.first_where(each => each.relatives.has(listener)) is some(gathering)
-    and forbids_lie(season, memory, gathering)
-}
-
 // Each relative in the room gives their verdict on the memory, and gains just what it earns.
 pub spec fn is_fair_hearing(talk: Conversation, before: [Memory]) -> Bool {
   0 <= talk.memory < before.size
@@ -310,7 +220,7 @@ pub fn Game.play(edit self, move: Move) -> Episode {
   claim fails
     == (move is :tell(listener, _) | :plant(listener, _)
         and not is_on_stage(old @gatherings, listener)
-      or is_forbidden_lie(old self, move))
+      or move_is_refused_lie(old self, move))
   claim if succeeds {
     @episode == old @episode + 1 and @dug == old @dug and @is_staged()
   }
@@ -350,7 +260,7 @@ fn Game.gathering_of(self, listener: Relative) -> Gathering {
 fn Game.plant(edit self, memory: Int, gathering: Gathering) -> Conversation {
   proved require 0 <= memory < @memories.size
   proved require every listener in gathering.relatives { not believes(@memories, listener) }
-  claim fails == forbids_lie(old self, memory, gathering)
+  claim fails == cannot_lie_in_room(old self, memory, gathering)
   claim if fails { identical(self, old self) }
   claim are_worth_the_same(old @memories, @memories)
 
@@ -365,7 +275,7 @@ fn Game.plant(edit self, memory: Int, gathering: Gathering) -> Conversation {
     }
   }
 
-  if @lie_refusal(memory, gathering) is some(refusal) { fail refusal }
+  if lie_rules.lie_refusal(self, memory, gathering) is some(refusal) { fail refusal }
   edit detail = @memories[memory].testimony
   catches = detail.plant(Lie { episode: @episode, gathering })
   if catches.is_empty() and rival.choose_informer(edit @rng, gathering) is some(informer) {

@@ -1,7 +1,8 @@
 // Whole seasons, compared with a plain model of the rules.
 import random
 import ./cast { Claimant, Gathering, Holder, Relative }
-import ./game { Conversation, Episode, Game, LieRefusal, Move, Reaction }
+import ./game { Conversation, Episode, Game, Move, Reaction }
+import ./lie_rules { LieRefusal }
 import ./stand_ins { choose_move }
 
 // A plain account of one memory, kept from the rules' words and the generated past alone.

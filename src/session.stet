@@ -3,7 +3,8 @@ import ./cast { Relative }
 import ./commands { Command, Mistake }
 import ./drama
 import ./finale
-import ./game { AlreadyConvinced, Game, LieRefusal, Move }
+import ./game { AlreadyConvinced, Game, Move }
+import ./lie_rules { LieRefusal }
 import ./page { Page }
 import ./rehearsal
 import ./screens
@@ -21,7 +22,7 @@ spec fn takes_an_episode(command: Command, season: Game) -> Bool {
     or command is :play(:tell(listener, _)) and not believes(season.memories, listener)
     or command is :play(:plant(listener, memory))
       and not believes(season.memories, listener)
-      and not game.is_forbidden_lie(season, :plant(listener, memory))
+      and not lie_rules.move_is_refused_lie(season, :plant(listener, memory))
 }
 
 pub fn Session.new(seed: u32, edit out: Page) -> Session {

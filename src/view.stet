@@ -2,6 +2,7 @@
 // the game, so that they have nothing to give away.
 import ./cast { Claimant, Gathering, Relative }
 import ./game { Game }
+import ./lie_rules { lie_refusal }
 import ./past { Event }
 import ./recollection { Recollection, is_uncovered, visible_part }
 import ./testimony { Testimony }
@@ -146,7 +147,7 @@ pub proof fn view_hides(a: Game, b: Game) {
 // What's hidden doesn't decide whether a lie is refused, or why.
 pub proof fn lie_refusal_hides(a: Game, b: Game, memory: Int, gathering: Gathering) {
   require 0 <= memory < a.memories.size and differ_only_in_hidden(a, b)
-  claim a.lie_refusal(memory, gathering) == b.lie_refusal(memory, gathering)
+  claim lie_refusal(a, memory, gathering) == lie_refusal(b, memory, gathering)
 
   view_hides(a, b)
   prove a.lies_left() == b.lies_left()
