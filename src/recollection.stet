@@ -2,7 +2,7 @@
 import ./cast { Holder, Relative }
 import ./past
 import ./testimony { Hearing, Lie, Testimony, Verdict }
-import ./trail { Passage, exposed_holders }
+import ./trail { Passage }
 
 pub data Recollection {
   passages: List<Passage>,
@@ -116,44 +116,4 @@ pub fn Recollection.forecast(self, listener: Relative) -> Forecast {
   }
 
   Forecast { verdict: best, certainty: if @is_complete { :sure } else { :may_have_more_ways } }
-}
-
-// The relative weighs the memory, and finds at least as many ways out as the best verdict has.
-spec fn is_no_better(verdict: Verdict, best: Verdict) -> Bool {
-  match best {
-    :certain => verdict is :certain | :doubtful(_)
-    :doubtful(known) => verdict is :doubtful(ways) and ways.size >= known.size > 0
-    :cannot_check | :heard_before(_) => false
-  }
-}
-
-pub spec fn bears_out(verdict: Verdict, forecast: Forecast) -> Bool {
-  match forecast.certainty {
-    :sure => verdict == forecast.verdict
-    :may_have_more_ways => is_no_better(verdict, forecast.verdict)
-    :may_not_know_it => verdict is :cannot_check or is_no_better(verdict, forecast.verdict)
-  }
-}
-
-// Whatever is hidden, the real verdict bears out the forecast, which is sure if nothing is.
-pub proof fn forecast_holds(
-  detail: Testimony,
-  was_dug: Bool,
-  unconvinced: [Relative],
-  listener: Relative,
-) {
-  spec forecast = Recollection.new(detail, was_dug, unconvinced).forecast(listener)
-  claim bears_out(detail.verdict(listener), forecast)
-  claim if is_uncovered(detail, was_dug) { forecast.certainty == :sure }
-
-  passages = detail.trail.passages
-  no_way_stays_hidden(passages)
-  pigeonhole(exposed_holders(visible_part(passages, false)), way => way, exposed_holders(passages))
-}
-
-// What the rival has learned is never shown, but it's no way out either.
-proof fn no_way_stays_hidden(passages: [Passage]) {
-  claim exposed_holders(visible_part(passages, true)) == exposed_holders(passages)
-
-  if passages.size > 0 { no_way_stays_hidden(passages[..passages.size - 1]) }
 }

@@ -1,4 +1,6 @@
 // Answers each line that the player types.
+part proofs/hidden
+
 import ./cast { Relative }
 import ./commands { Command, Mistake }
 import ./drama
@@ -9,7 +11,7 @@ import ./page { Page }
 import ./rehearsal
 import ./screens
 import ./trust { believes }
-import ./view { View, differ_only_in_hidden }
+import ./view { View }
 import ./wording { names_of }
 
 pub type Session { pub readonly season: Game, has_quit: Bool = false }
@@ -144,20 +146,4 @@ fn reason_not_to_lie(refusal: LieRefusal) -> Text {
     :rival_has_truth => "Your rival has the true one, and wouldn't fall for it."
     :nobody_to_catch_him => "Nobody is left to catch him out on that one."
   }
-}
-
-// Nothing calls this. It proves that a lookup or a mistake gets the same answer whatever is hidden.
-pub fn answers_alike(a: Session, b: Session, line: Str) -> Bool fails nothing {
-  proved require differ_only_in_hidden(a.season, b.season)
-  require not a.is_over() and not b.is_over()
-  claim result
-
-  proof view.view_hides(a.season, b.season)
-  command = commands.parse(line, a.season.memories.size) catch _ { :help }
-  if command is :play(_) | :dig(_) { return true }
-
-  var first = a, second = b, first_page = Page.new(), second_page = Page.new()
-  first.respond(line, edit first_page)
-  second.respond(line, edit second_page)
-  first_page.lines == second_page.lines
 }

@@ -1,4 +1,6 @@
 // What happens when a claimant offers a detail aloud, and how each relative judges it.
+part proofs/testimony
+
 import ./cast { Claimant, Gathering, Holder, Outsider, Relative, Scene, is_exposed }
 import ./trail { Passage, Trail, When, is_source, was_published, was_secret_until }
 
@@ -12,29 +14,12 @@ pub table points_for(way_count: Size) -> Int {
   else => 0
 }
 
-pub proof fn fewer_ways_are_worth_more(fewer: Size, more: Size) {
-  require fewer < more
-
-  claim points_for(fewer) >= points_for(more) >= 0
-  claim points_for(0) > points_for(more)
-}
-
 pub fn Verdict.points(self) -> Int {
   match self {
     :cannot_check | :heard_before(_) => 0
     :doubtful(ways) => points_for(ways.size)
     :certain => points_for(0)
   }
-}
-
-// The same holds of the points that verdicts really earn.
-pub proof fn more_doubt_earns_no_more(fewer: List<Holder>, more: List<Holder>) {
-  require 0 < fewer.size <= more.size
-
-  claim Verdict.certain.points()
-    > Verdict.doubtful(fewer).points()
-    >= Verdict.doubtful(more).points()
-    >= 0
 }
 
 pub data Hearing { scene: Scene, listener: Relative, verdict: Verdict }
@@ -281,10 +266,4 @@ fn catches_among(truth: Trail, liar: Claimant, listeners: [Relative]) -> List<Ca
   }
 
   caught
-}
-
-// A verdict doesn't depend on any lie, or on what became of it.
-pub proof fn verdict_ignores_lies(a: Testimony, b: Testimony, listener: Relative) {
-  require a.trail == b.trail and a.hearings == b.hearings
-  claim a.verdict(listener) == b.verdict(listener)
 }
