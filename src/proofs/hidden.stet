@@ -119,18 +119,21 @@ fn try_dig(edit season: Game, memory: Int) -> game.DigRefusal? {
   none
 }
 
-// A lookup or a mistake gets the same answer whatever is hidden.
-pub fn answers_alike(a: Session, b: Session, line: Str) -> Bool fails nothing {
+// A lookup or a mistake gets the same answer whatever is hidden. A move or a dig is left out, since
+// it may uncover something.
+pub fn answers_alike(a: Session, b: Session, line: Str) -> ProofOnly<Bool> fails nothing {
   proved require differ_only_in_hidden(a.season, b.season)
+  proved require not is_move_or_dig(line, a.season)
   require not a.is_over() and not b.is_over()
   claim result
 
   proof view_hides(a.season, b.season)
-  command = commands.parse(line, a.season.memories.size) catch _ { :help }
-  if command is :play(_) | :dig(_) { return true }
-
   var first = a, second = b, first_page = Page.new(), second_page = Page.new()
   first.respond(line, edit first_page)
   second.respond(line, edit second_page)
-  first_page.lines == second_page.lines
+  proof_only(first_page.lines == second_page.lines)
+}
+
+spec fn is_move_or_dig(line: Str, season: Game) -> Bool {
+  commands.parse(line, season.memories.size) returns command and command is :play(_) | :dig(_)
 }
