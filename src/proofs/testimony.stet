@@ -1,14 +1,7 @@
 // Proves what does and doesn't change a memory's worth.
 part of testimony
 
-pub proof fn fewer_ways_are_worth_more(fewer: Size, more: Size) {
-  require fewer < more
-
-  claim points_for(fewer) >= points_for(more) >= 0
-  claim points_for(0) > points_for(more)
-}
-
-// The same holds of the points that verdicts really earn.
+// More ways out never earn more points, and a secret earns the most.
 pub proof fn more_doubt_earns_no_more(fewer: List<Holder>, more: List<Holder>) {
   require 0 < fewer.size <= more.size
 
@@ -16,6 +9,10 @@ pub proof fn more_doubt_earns_no_more(fewer: List<Holder>, more: List<Holder>) {
     > Verdict.doubtful(fewer).points()
     >= Verdict.doubtful(more).points()
     >= 0
+
+  // So the same holds of points_for, which the screens use to say what a memory is worth.
+  claim Verdict.certain.points() == points_for(0)
+  claim Verdict.doubtful(more).points() == points_for(more.size)
 }
 
 // A verdict doesn't depend on any lie, or on what became of it.
