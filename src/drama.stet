@@ -94,8 +94,8 @@ fn reply(voice: Voice, record: [Passage], episode: Int, reaction: Reaction) -> T
       "{if ways.size == 1 { part.wavering } else { part.scornful }} {objections(voice, record, ways)}"
     }
     :caught_you(source) => "{part.caught_you} {capitalized(voice.passage(source))}."
-    :caught_him(source, _) => "{part.caught_him} {capitalized(voice.passage(source))}."
-    :has_caught_him => part.has_caught_him
+    :caught_rival(source, _) => "{part.caught_rival} {capitalized(voice.passage(source))}."
+    :has_caught_rival => part.has_caught_rival
   }
 }
 
@@ -119,8 +119,8 @@ fn tally(speaker: Claimant, talk: Conversation, reaction: Reaction) -> Text {
     :judged(verdict) =>
       (grounds(verdict), if speaker == :you { verdict.points() } else { -verdict.points() })
     :caught_you(_) => ("caught you", -lie_penalty)
-    :caught_him(_, refund) => ("caught him", refund)
-    :has_caught_him => ("has caught him", 0)
+    :caught_rival(_, refund) => ("caught him", refund)
+    :has_caught_rival => ("has caught him", 0)
   }
 
   subject = "{if talk.is_lie { "lie" } else { "memory" }} {talk.memory + 1}"

@@ -11,8 +11,8 @@ import ./rival
 import ./testimony { Catch, Lie, Verdict }
 import ./trail { Passage, is_source, was_secret_until }
 import ./trust {
-  Standing, believes, doubters, gains_just, had_secret, is_wary, keeps_faith, own_trust, trust_in,
-  trust_needed,
+  Standing, believes, doubters, gains_just, had_secret, has_caught_rival, keeps_faith, own_trust,
+  trust_in, trust_needed,
 }
 
 pub const last_episode = 12
@@ -38,7 +38,7 @@ pub type Game {
   // A relative who has caught the rival never forgets it.
   claim every method {
     every relative: Relative {
-      if is_wary(old @memories, relative) { is_wary(@memories, relative) }
+      if has_caught_rival(old @memories, relative) { has_caught_rival(@memories, relative) }
     }
   }
   // A convinced relative stays convinced.

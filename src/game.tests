@@ -258,5 +258,5 @@ test "a relative who has caught the rival ignores his second lie, and gets nothi
   talk =
     plant_for(edit game, [:conrad, :delphine, :everett], 1).rivals else panic("he falls for it")
   expect talk.reactions.map(reaction => reaction.response)
-    is [:has_caught_him, :caught_him(_, 0), :judged(:cannot_check)]
+    is [:has_caught_rival, :caught_rival(_, 0), :judged(:cannot_check)]
 }

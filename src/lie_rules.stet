@@ -3,7 +3,7 @@ import ./cast { Gathering, Relative }
 import ./game { Game, Move, lies_told }
 import ./past { Memory }
 import ./recollection { is_uncovered, visible_part }
-import ./trust { believes, is_wary }
+import ./trust { believes, has_caught_rival }
 
 pub type LieRefusal =
   | none_left
@@ -28,7 +28,7 @@ pub fn lie_refusal(season: Game, memory: Int, gathering: Gathering) -> LieRefusa
   claim if result is some(:nobody_to_catch_him) {
     every relative: Relative {
       if truth.can_check(relative) {
-        believes(season.memories, relative) or is_wary(season.memories, relative)
+        believes(season.memories, relative) or has_caught_rival(season.memories, relative)
       }
     }
   }
@@ -55,7 +55,7 @@ spec fn is_known_to_be_hopeless(season: Game, memory: Int) -> Bool {
     or (any passage in visible_part(detail.trail.passages, uncovered) { passage.to is :press(_) })
     or every relative: Relative {
       believes(season.memories, relative)
-        or is_wary(season.memories, relative)
+        or has_caught_rival(season.memories, relative)
         or uncovered and not detail.trail.can_check(relative)
     }
 }
@@ -95,6 +95,6 @@ pub spec fn could_trap(memories: [Memory], memory: Int) -> Bool {
   not truth.has_reached(:claimant(:rival)) and any relative: Relative {
     truth.can_check(relative)
       and not believes(memories, relative)
-      and not is_wary(memories, relative)
+      and not has_caught_rival(memories, relative)
   }
 }

@@ -24,7 +24,7 @@ data Model {
   // What the rival has taken from each relative.
   taken: List<Int>,
   had_secret: Set<Relative> = Set(),
-  caught_him: Set<Relative> = Set(),
+  have_caught_rival: Set<Relative> = Set(),
   lied_about: Set<Int> = Set(),
 }
 
@@ -66,8 +66,8 @@ fn Model.follow(edit self, episode: Int, speaker: Claimant, talk: Conversation) 
   if speaker == :rival { account.was_said_by_rival = true }
   for reaction in talk.reactions {
     listener = reaction.listener
-    is_ignored = speaker == :rival and @caught_him.has(listener)
-    expect (reaction.response is :has_caught_him) == is_ignored
+    is_ignored = speaker == :rival and @have_caught_rival.has(listener)
+    expect (reaction.response is :has_caught_rival) == is_ignored
     if account.checkers.has(listener) { account.is_uncovered = true }
     if account.checkers.has(listener) and not account.heard_by.has(listener) and not is_ignored {
       points = [5, 3, 2, 1, 0][min(account.ways.size, 4)]
@@ -91,8 +91,8 @@ fn Model.follow(edit self, episode: Int, speaker: Claimant, talk: Conversation) 
 fn Model.follow_lie(edit self, speaker: Claimant, memory: Int, reaction: Reaction) {
   listener = reaction.listener
   @lied_about.add(memory)
-  if speaker == :rival and @caught_him.has(listener) {
-    expect reaction.response is :has_caught_him
+  if speaker == :rival and @have_caught_rival.has(listener) {
+    expect reaction.response is :has_caught_rival
   } else if not @accounts[memory].checkers.has(listener) {
     expect reaction.response is :judged(:cannot_check)
   } else if speaker == :you {
@@ -100,9 +100,9 @@ fn Model.follow_lie(edit self, speaker: Claimant, memory: Int, reaction: Reactio
     @trust[Int(listener)] -= 3
     @accounts[memory].is_uncovered = true
   } else {
-    expect reaction.response is :caught_him(_, refund) and refund == @taken[Int(listener)]
+    expect reaction.response is :caught_rival(_, refund) and refund == @taken[Int(listener)]
     @trust[Int(listener)] += @taken[Int(listener)]
-    @caught_him.add(listener)
+    @have_caught_rival.add(listener)
     @accounts[memory].is_uncovered = true
   }
 
@@ -126,7 +126,7 @@ fn Model.lie_refusal(self, gatherings: [Gathering], asked: Relative, memory: Int
 
   is_hopeless = Relative.all.all(each => {
     @is_convinced(each)
-      or @caught_him.has(each)
+      or @have_caught_rival.has(each)
       or account.is_uncovered and not account.checkers.has(each)
   })
 
@@ -146,7 +146,7 @@ fn Model.trap(self, season: Game, gatherings: [Gathering], yours: Conversation?)
   if detail.trail.has_reached(:claimant(:rival)) { return none }
 
   counts = gatherings.map(
-    room => room.relatives.count(each => checkers.has(each) and not @caught_him.has(each))
+    room => room.relatives.count(each => checkers.has(each) and not @have_caught_rival.has(each))
   )
   most = counts.max() else panic("the house is empty")
   if most == 0 { none } else { gatherings[try counts.find(most)] }
@@ -163,7 +163,7 @@ fn Model.best_takings(self, season: Game, gatherings: [Gathering]) -> Int {
         account.checkers.has(relative)
           and not account.heard_by.has(relative)
           and not @is_convinced(relative)
-          and not @caught_him.has(relative)
+          and not @have_caught_rival.has(relative)
       })
 
       best = max(best, moved * [5, 3, 2, 1, 0][min(account.ways.size, 4)])
@@ -313,7 +313,7 @@ fn Trial.check_totals(self) {
   for relative in Relative.all {
     expect @season.standing(relative).trust == @model.trust[Int(relative)]
     expect @season.is_convinced(relative) == @model.is_convinced(relative)
-    expect @season.standing(relative).has_caught_rival == @model.caught_him.has(relative)
+    expect @season.standing(relative).has_caught_rival == @model.have_caught_rival.has(relative)
   }
 }
 
@@ -336,9 +336,11 @@ test "seasons that are full of lies agree with the model, and have every kind of
   }
 
   expect reactions.any(each => each.response is :caught_you(_) and each.standing.has_caught_rival)
-  expect reactions.any(each => each.response is :caught_him(_, 0))
-  expect reactions.any(each => each.response is :caught_him(_, _) and each.standing.is_convinced())
-  expect reactions.any(each => each.response is :has_caught_him)
+  expect reactions.any(each => each.response is :caught_rival(_, 0))
+  expect reactions.any(
+    each => each.response is :caught_rival(_, _) and each.standing.is_convinced()
+  )
+  expect reactions.any(each => each.response is :has_caught_rival)
 }
 
 test "seasons with digs and late lies agree with the model, and have every kind of refusal" {

@@ -11,8 +11,8 @@ pub type Move =
 pub type Response =
   | judged(Verdict)
   | caught_you(source: Passage)
-  | caught_him(source: Passage, refund: Int)
-  | has_caught_him
+  | caught_rival(source: Passage, refund: Int)
+  | has_caught_rival
 
 pub data Reaction { listener: Relative, response: Response, standing: Standing }
 
@@ -121,7 +121,7 @@ fn Game.converse(edit self, speaker: Claimant, memory: Int, gathering: Gathering
   reactions = hearings.map(hearing => {
     standing = @standing(hearing.listener)
     is_ignored = speaker == :rival and standing.has_caught_rival
-    response: Response = if is_ignored { :has_caught_him } else { :judged(hearing.verdict) }
+    response: Response = if is_ignored { :has_caught_rival } else { :judged(hearing.verdict) }
     Reaction { listener: hearing.listener, response, standing }
   })
 
@@ -187,7 +187,7 @@ fn Game.play_rival(edit self, your_move: Move) -> Conversation? {
 
   // His turn leaves the trust of those who have caught him just where it was.
   claim every relative: Relative {
-    if is_wary(old @memories, relative) {
+    if has_caught_rival(old @memories, relative) {
       trust_in(@memories, relative) == trust_in(old @memories, relative)
     }
   }
@@ -203,17 +203,17 @@ fn Game.play_rival(edit self, your_move: Move) -> Conversation? {
     audiences.push(Gathering { ..gathering, relatives })
   }
 
-  wary = Relative.all.filter(relative => @standing(relative).has_caught_rival)
+  have_caught_rival = Relative.all.filter(relative => @standing(relative).has_caught_rival)
 
   // He falls for a lie in the episode in which it's planted, or never.
   if your_move is :plant(_, memory)
       and @memories[memory].testimony.lie_informer is not none
-      and rival.choose_room_for_lie(@memories[memory].testimony.trail, audiences, wary)
+      and rival.choose_room_for_lie(@memories[memory].testimony.trail, audiences, have_caught_rival)
         is some(gathering) {
     return @repeat_lie(memory, gathering)
   }
 
-  plan = try rival.choose_plan(@memories, audiences, wary)
+  plan = try rival.choose_plan(@memories, audiences, have_caught_rival)
   @converse(:rival, plan.memory, plan.gathering)
 }
 
@@ -227,7 +227,7 @@ fn Game.repeat_lie(edit self, memory: Int, gathering: Gathering) -> Conversation
 
   // Whoever catches him names a true source.
   claim every reaction in result.reactions {
-    if reaction.response is :caught_him(source, _) {
+    if reaction.response is :caught_rival(source, _) {
       is_source(@memories[memory].testimony.trail.passages, source, reaction.listener)
     }
   }
@@ -246,9 +246,9 @@ fn Game.repeat_lie(edit self, memory: Int, gathering: Gathering) -> Conversation
   for i, listener in gathering.relatives {
     standing = @standing(listener)
     response: Response = if before[i].has_caught_rival {
-      :has_caught_him
+      :has_caught_rival
     } else if source_named_by(listener, catches) is some(source) {
-      :caught_him(source, standing.trust - before[i].trust)
+      :caught_rival(source, standing.trust - before[i].trust)
     } else {
       :judged(:cannot_check)
     }

@@ -12,9 +12,9 @@ pub data Part {
   heard_before: Text,
   // These lead up to how they know the truth, so they mustn't name a source of their own.
   caught_you: Text,
-  caught_him: Text,
+  caught_rival: Text,
   // This answers all that the rival says once they have caught him.
-  has_caught_him: Text,
+  has_caught_rival: Text,
   convinced: Text,
   // This is played in the rival's scene, so the player has to be elsewhere.
   convinced_by_trap: Text,
@@ -34,8 +34,8 @@ pub fn part_of(relative: Relative) -> Part {
       cannot_check: "I was not present, and I was not informed. It may be anything.",
       heard_before: "I am old, not deaf.",
       caught_you: "That is a lie, young man, and you slouched while telling it.",
-      caught_him: "Wrong. Somebody count the spoons, and then count this man's fingers.",
-      has_caught_him: "I have turned off my hearing aid. Do go on.",
+      caught_rival: "Wrong. Somebody count the spoons, and then count this man's fingers.",
+      has_caught_rival: "I have turned off my hearing aid. Do go on.",
       convinced: "Augusta rises from the wheelchair that she has never needed. \"Dorian. You are late.\"",
       convinced_by_trap: "Augusta drives her wheelchair over his foot, and rings for a servant. \"Find my real grandson, wherever he is loitering, and tell him that he may stay.\"",
     }
@@ -51,8 +51,8 @@ pub fn part_of(relative: Relative) -> Part {
       cannot_check: "No! Really? And nobody told ME? I can't say if it's true, but it's delicious.",
       heard_before: "Old news, darling.",
       caught_you: "Darling, no! That's too false even for me to repeat.",
-      caught_him: "A fraud! In our house! Oh, this is the happiest day of my life!",
-      has_caught_him: "Save it, darling. I only stay to describe you to people later.",
+      caught_rival: "A fraud! In our house! Oh, this is the happiest day of my life!",
+      has_caught_rival: "Save it, darling. I only stay to describe you to people later.",
       convinced: "Blanche cries \"It's Dorian!\", checks where the sofa is, and faints onto it.",
       convinced_by_trap: "Blanche shrieks \"Then the real one is somewhere else!\", and gallops off to find you, by way of every telephone in the house.",
     }
@@ -68,8 +68,8 @@ pub fn part_of(relative: Relative) -> Part {
       cannot_check: "I can't vouch for that one, and I'd vouch for a three-legged racehorse.",
       heard_before: "I'm not that drunk yet.",
       caught_you: "Nice try. Never pass a bad check to a man who writes them.",
-      caught_him: "Whatever you paid for that one, pal, you were robbed.",
-      has_caught_him: "I'm not buying, and I'll buy anything.",
+      caught_rival: "Whatever you paid for that one, pal, you were robbed.",
+      has_caught_rival: "I'm not buying, and I'll buy anything.",
       convinced: "Conrad hurls his glass at the nearest wall. \"Damn you, Dorian. I missed you.\"",
       convinced_by_trap: "Conrad pours a drink for his real brother, remembers that you aren't here, and loyally drinks it for you.",
     }
@@ -85,8 +85,8 @@ pub fn part_of(relative: Relative) -> Part {
       cannot_check: "That is a part of Dorian's life that nobody shared with me. I can't tell.",
       heard_before: "It won't break my heart twice.",
       caught_you: "You looked into my eyes, with whoever's those are, and you lied.",
-      caught_him: "That is not how it was. And to think that I nearly swooned at you.",
-      has_caught_him: "I am gazing at the horizon until you have finished.",
+      caught_rival: "That is not how it was. And to think that I nearly swooned at you.",
+      has_caught_rival: "I am gazing at the horizon until you have finished.",
       convinced: "Delphine slaps you, weeps, and slaps you again. \"Twenty years, Dorian!\"",
       convinced_by_trap: "Delphine returns his roses, vase first, and runs off to look for you in slow motion. \"Wait for me, Dorian, wherever you are!\"",
     }
@@ -102,8 +102,8 @@ pub fn part_of(relative: Relative) -> Part {
       cannot_check: "Nobody has ever confessed that to me, so I really couldn't say.",
       heard_before: "Even I don't give the same sermon twice.",
       caught_you: "Oh dear. That is false witness, and it's one of the big ten.",
-      caught_him: "Get thee behind me, whoever thou art. That is not what happened.",
-      has_caught_him: "I have forgiven you, which means that I needn't listen.",
+      caught_rival: "Get thee behind me, whoever thou art. That is not what happened.",
+      has_caught_rival: "I have forgiven you, which means that I needn't listen.",
       convinced: "Everett drops to his knees. \"The prodigal! Somebody find me a calf!\"",
       convinced_by_trap: "Everett turns pale. \"And I nearly gave this one the calf!\" He hitches up his cassock, and goes out to seek you in the highways and hedges.",
     }

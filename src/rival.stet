@@ -46,17 +46,20 @@ pub fn choose_informer(edit rng: Rng, gathering: Gathering) -> Holder? {
 
 pub data Plan { memory: Int, gathering: Gathering }
 
-spec fn takings(memory: Memory, gathering: Gathering, wary: [Relative]) -> Int {
-  gathering.relatives.sum(listener => if wary.has(listener) {
+spec fn takings(memory: Memory, gathering: Gathering, have_caught_rival: [Relative]) -> Int {
+  gathering.relatives.sum(listener => if have_caught_rival.has(listener) {
     0
   } else {
     memory.testimony.verdict(listener).points()
   })
 }
 
-// Returns the most persuasive thing that he can say, or none if nothing would move anyone. The wary
-// are those who have caught him in a lie.
-pub fn choose_plan(memories: [Memory], gatherings: [Gathering], wary: [Relative]) -> Plan? {
+// Returns the most persuasive thing that he can say, or none if nothing would move anyone.
+pub fn choose_plan(
+  memories: [Memory],
+  gatherings: [Gathering],
+  have_caught_rival: [Relative],
+) -> Plan? {
   claim if result is some(plan) {
     0 <= plan.memory < memories.size
       and memories[plan.memory].testimony.trail.has_reached(:claimant(:rival))
@@ -65,7 +68,7 @@ pub fn choose_plan(memories: [Memory], gatherings: [Gathering], wary: [Relative]
 
   // Nothing that he knows would earn more anywhere, and he only speaks if it earns something.
   spec earned = if result is some(plan) {
-    takings(memories[plan.memory], plan.gathering, wary)
+    takings(memories[plan.memory], plan.gathering, have_caught_rival)
   } else {
     0
   }
@@ -73,19 +76,25 @@ pub fn choose_plan(memories: [Memory], gatherings: [Gathering], wary: [Relative]
   claim if result is not none { earned > 0 }
   claim every memory in memories {
     if memory.testimony.trail.has_reached(:claimant(:rival)) {
-      every gathering in gatherings { takings(memory, gathering, wary) <= earned }
+      every gathering in gatherings { takings(memory, gathering, have_caught_rival) <= earned }
     }
   }
 
   var best: Plan? = none, best_points = 0
   for i, memory in memories {
     invariant best_points
-      == if best is some(plan) { takings(memories[plan.memory], plan.gathering, wary) } else { 0 }
+      == if best is some(plan) {
+        takings(memories[plan.memory], plan.gathering, have_caught_rival)
+      } else {
+        0
+      }
 
     // No memory so far would earn more than the best plan.
     invariant every earlier in memories[..i] {
       if earlier.testimony.trail.has_reached(:claimant(:rival)) {
-        every gathering in gatherings { takings(earlier, gathering, wary) <= best_points }
+        every gathering in gatherings {
+          takings(earlier, gathering, have_caught_rival) <= best_points
+        }
       }
     }
 
@@ -93,9 +102,11 @@ pub fn choose_plan(memories: [Memory], gatherings: [Gathering], wary: [Relative]
     spec to_beat = best_points
     for j, gathering in gatherings {
       invariant best_points >= to_beat
-      invariant every earlier in gatherings[..j] { takings(memory, earlier, wary) <= best_points }
+      invariant every earlier in gatherings[..j] {
+        takings(memory, earlier, have_caught_rival) <= best_points
+      }
 
-      points = gathering.relatives.sum(listener => if wary.has(listener) {
+      points = gathering.relatives.sum(listener => if have_caught_rival.has(listener) {
         0
       } else {
         memory.testimony.verdict(listener).points()
@@ -111,35 +122,43 @@ pub fn choose_plan(memories: [Memory], gatherings: [Gathering], wary: [Relative]
   best
 }
 
-spec fn catchers(truth: Trail, gathering: Gathering, wary: [Relative]) -> Int {
-  gathering.relatives.count(listener => truth.can_check(listener) and not wary.has(listener))
+spec fn catchers(truth: Trail, gathering: Gathering, have_caught_rival: [Relative]) -> Int {
+  gathering.relatives.count(
+    listener => truth.can_check(listener) and not have_caught_rival.has(listener)
+  )
 }
 
 // Returns where he repeats a lie that has reached him, or none if he doesn't fall for it. He takes
 // it for the truth, so he looks for the most relatives who can check it and will still listen.
-pub fn choose_room_for_lie(truth: Trail, gatherings: [Gathering], wary: [Relative]) -> Gathering? {
+pub fn choose_room_for_lie(
+  truth: Trail,
+  gatherings: [Gathering],
+  have_caught_rival: [Relative],
+) -> Gathering? {
   claim (result is none)
     == (truth.has_reached(:claimant(:rival))
-      or every gathering in gatherings { catchers(truth, gathering, wary) == 0 })
+      or every gathering in gatherings { catchers(truth, gathering, have_caught_rival) == 0 })
 
   // Someone in the room that he picks will catch him.
   claim if result is some(chosen) {
-    gatherings.has(chosen)
-      and any listener in chosen.relatives { truth.can_check(listener) and not wary.has(listener) }
+    gatherings.has(chosen) and any listener in chosen.relatives {
+      truth.can_check(listener) and not have_caught_rival.has(listener)
+    }
   }
 
   // No room has more to catch him, and each that's listed before it has fewer.
   claim if result is some(chosen) {
     any at in 0..gatherings.size {
       gatherings[at] == chosen and every i in 0..at {
-        catchers(truth, gatherings[i], wary) < catchers(truth, chosen, wary)
+        catchers(truth, gatherings[i], have_caught_rival)
+          < catchers(truth, chosen, have_caught_rival)
       }
     }
   }
 
   claim if result is some(chosen) {
     every gathering in gatherings {
-      catchers(truth, gathering, wary) <= catchers(truth, chosen, wary)
+      catchers(truth, gathering, have_caught_rival) <= catchers(truth, chosen, have_caught_rival)
     }
   }
 
@@ -147,18 +166,25 @@ pub fn choose_room_for_lie(truth: Trail, gatherings: [Gathering], wary: [Relativ
 
   var best: Gathering? = none, best_count = 0
   for done, gathering in gatherings {
-    invariant every earlier in gatherings[..done] { catchers(truth, earlier, wary) <= best_count }
+    invariant every earlier in gatherings[..done] {
+      catchers(truth, earlier, have_caught_rival) <= best_count
+    }
+
     invariant if best is some(chosen) {
-      best_count == catchers(truth, chosen, wary) and best_count > 0 and any at in 0..done {
-        gatherings[at] == chosen
-          and every i in 0..at { catchers(truth, gatherings[i], wary) < best_count }
-      }
+      best_count == catchers(truth, chosen, have_caught_rival)
+        and best_count > 0
+        and any at in 0..done {
+          gatherings[at] == chosen and every i in 0..at {
+            catchers(truth, gatherings[i], have_caught_rival) < best_count
+          }
+        }
     } else {
       best_count == 0
     }
 
-    count =
-      gathering.relatives.count(listener => truth.can_check(listener) and not wary.has(listener))
+    count = gathering.relatives.count(
+      listener => truth.can_check(listener) and not have_caught_rival.has(listener)
+    )
     if count > best_count {
       best = gathering
       best_count = count

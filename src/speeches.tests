@@ -107,15 +107,15 @@ fn Exchange.reply_to_lie(self, record: [Passage]) -> (Text, Text) {
   if @claimant == :you {
     ("{part.caught_you} {how} in {year}.", "caught you")
   } else {
-    ("{part.caught_him} {how} in {year}.", "caught him")
+    ("{part.caught_rival} {how} in {year}.", "caught him")
   }
 }
 
 // Returns the reply of a relative who has caught the rival to anything that he says, or else the
 // usual one.
-fn Exchange.unless_wary(self, before: Game, usual: (Text, Text)) -> (Text, Text) {
+fn Exchange.unless_rival_was_caught(self, before: Game, usual: (Text, Text)) -> (Text, Text) {
   if @claimant == :you or not before.standing(@relative).has_caught_rival { return usual }
-  (part_of(@relative).has_caught_him, "has caught him")
+  (part_of(@relative).has_caught_rival, "has caught him")
 }
 
 // Checks the replies to a lie, if the claimant told one in the scene that is narrated as this text.
@@ -129,8 +129,10 @@ fn check_replies_to_lie(before: Game, claimant: Claimant, text: Str) {
     ) else panic("a scene has a room")
     for relative in room.relatives {
       exchange = Exchange { relative, claimant }
-      (words, reason) =
-        exchange.unless_wary(before, exchange.reply_to_lie(memory.testimony.trail.passages))
+      (words, reason) = exchange.unless_rival_was_caught(
+        before,
+        exchange.reply_to_lie(memory.testimony.trail.passages),
+      )
       expect text.contains("{relative.title.upper_ascii()} {words} [lie {i + 1}, {reason}: ")
       count += 1
     }
@@ -156,7 +158,8 @@ fn check_replies(before: Game, after: Game, claimant: Claimant, text: Str) {
       :relative(relative) = passage.to else continue
       if passage.from != passages[said_at].to { continue }
       exchange = Exchange { relative, claimant }
-      (words, reason) = exchange.unless_wary(before, exchange.reply(passages[..said_at], episode))
+      (words, reason) =
+        exchange.unless_rival_was_caught(before, exchange.reply(passages[..said_at], episode))
       expect text.contains("{relative.title.upper_ascii()} {words} [memory {i + 1}, {reason}: ")
       count += 1
     }
@@ -220,6 +223,6 @@ test "the replies of 200 seasons match the record, and give both claimants every
   for relative in Relative.all {
     part = part_of(relative)
     expect yours.contains(part.caught_you)
-    expect rivals.contains(part.caught_him) and rivals.contains(part.has_caught_him)
+    expect rivals.contains(part.caught_rival) and rivals.contains(part.has_caught_rival)
   }
 }

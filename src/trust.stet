@@ -19,7 +19,7 @@ pub fn Standing.is_convinced(self) -> Bool { @trust >= trust_needed and @has_hea
 pub fn standing_of(memories: [Memory], relative: Relative) -> Standing {
   claim result.trust == trust_in(memories, relative)
   claim result.has_heard_secret == had_secret(memories, relative)
-  claim result.has_caught_rival == is_wary(memories, relative)
+  claim result.has_caught_rival == has_caught_rival(memories, relative)
 
   // Once they have caught the rival, nothing that he has said or says comes off their trust.
   claim if result.has_caught_rival { result.trust == own_trust(memories, relative) }
@@ -72,7 +72,7 @@ pub spec fn times_caught(memories: [Memory], liar: Claimant, relative: Relative)
   memories.sum(memory => caught_in(memory.testimony.catches, liar, relative))
 }
 
-pub spec fn is_wary(memories: [Memory], relative: Relative) -> Bool {
+pub spec fn has_caught_rival(memories: [Memory], relative: Relative) -> Bool {
   times_caught(memories, :rival, relative) > 0
 }
 
@@ -83,7 +83,7 @@ pub spec fn own_trust(memories: [Memory], relative: Relative) -> Int {
 
 pub spec fn trust_in(memories: [Memory], relative: Relative) -> Int {
   own_trust(memories, relative)
-    - if is_wary(memories, relative) { 0 } else { earned(memories, :rival, relative) }
+    - if has_caught_rival(memories, relative) { 0 } else { earned(memories, :rival, relative) }
 }
 
 pub spec fn made_certain(hearings: [Hearing], relative: Relative) -> Bool {

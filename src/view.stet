@@ -4,7 +4,7 @@ import ./cast { Gathering, Relative }
 import ./game { Game }
 import ./past { Event }
 import ./recollection { Recollection }
-import ./trust { Standing, doubters, had_secret, is_wary, trust_in }
+import ./trust { Standing, doubters, had_secret, has_caught_rival, trust_in }
 
 pub data KnownMemory { event: Event, words: Text, false_words: Text, recollection: Recollection }
 
@@ -35,7 +35,7 @@ pub fn View.new(season: Game) -> View {
   claim every i, standing in result.standings {
     standing.trust == trust_in(season.memories, Relative.all[i])
       and standing.has_heard_secret == had_secret(season.memories, Relative.all[i])
-      and standing.has_caught_rival == is_wary(season.memories, Relative.all[i])
+      and standing.has_caught_rival == has_caught_rival(season.memories, Relative.all[i])
   }
 
   claim result.memories.size == season.memories.size

@@ -6,7 +6,7 @@ import ../cast { Claimant, Gathering }
 import ../lie_rules { lie_refusal }
 import ../recollection { Recollection, is_uncovered, visible_part }
 import ../testimony { Testimony }
-import ../trust { doubters, had_secret, is_wary, trust_in }
+import ../trust { doubters, had_secret, has_caught_rival, trust_in }
 import ../view { recalled }
 
 // The same things have been said of both, and their trails differ only in what's hidden. A lie may
@@ -91,7 +91,7 @@ pub proof fn lie_refusal_hides(a: Game, b: Game, memory: Int, gathering: Gatheri
   view_hides(a, b)
   prove a.lies_left() == b.lies_left()
   prove every relative: Relative {
-    is_wary(a.memories, relative) == is_wary(b.memories, relative)
+    has_caught_rival(a.memories, relative) == has_caught_rival(b.memories, relative)
   }
 
   prove a.unconvinced() == b.unconvinced()

@@ -1,10 +1,10 @@
 // Lemmas about sums, which say what happens to trust when a move adds to one memory's record.
 part of trust
 
-// The relative stays convinced, and stays wary of the rival, if they were.
+// A relative who was convinced still is, and one who had caught the rival still has.
 pub spec fn keeps_faith(before: [Memory], after: [Memory], relative: Relative) -> Bool {
   (not believes(before, relative) or believes(after, relative))
-    and (not is_wary(before, relative) or is_wary(after, relative))
+    and (not has_caught_rival(before, relative) or has_caught_rival(after, relative))
 }
 
 // What's added to one memory's record is added to the totals.
@@ -46,7 +46,7 @@ pub proof fn more_hearings_keep_trust(
   require after[at].testimony.hearings == before[at].testimony.hearings + added
   require after[at].testimony.catches == before[at].testimony.catches
   require every hearing in added { hearing.scene.speaker == speaker }
-  claim is_wary(after, relative) == is_wary(before, relative)
+  claim has_caught_rival(after, relative) == has_caught_rival(before, relative)
   claim if speaker == :rival { own_trust(after, relative) == own_trust(before, relative) }
   claim if believes(before, relative)
       and (speaker == :you or every hearing in added { hearing.listener != relative }) {
@@ -99,7 +99,7 @@ pub proof fn more_catches_keep_trust(
   require after[at].testimony.hearings == before[at].testimony.hearings
   require after[at].testimony.catches == before[at].testimony.catches + added
   require every caught in added { caught.liar == liar }
-  claim if is_wary(before, relative) { is_wary(after, relative) }
+  claim if has_caught_rival(before, relative) { has_caught_rival(after, relative) }
   claim if liar == :rival { own_trust(after, relative) == own_trust(before, relative) }
   claim if believes(before, relative)
       and (liar == :rival or every caught in added { caught.catcher != relative }) {
