@@ -11,7 +11,7 @@ fn wins(style: Style, seasons: Int) -> Int {
       if style == :careful
           and move is :tell(_, memory)
           and season.digs_left() > 0
-          and not season.recall(memory).is_complete
+          and not season.recall(memory).is_uncovered
           and season.recall(memory).audience.size > 1 {
         season.dig(memory)
       } else {

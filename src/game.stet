@@ -148,7 +148,7 @@ pub fn Game.dig(edit self, memory: Int) {
   claim fails
     == (is_uncovered(@memories[memory].testimony, (old @dug).has(memory)) or old @dug.size == 5)
 
-  if @recall(memory).is_complete { fail DigRefusal.already_known }
+  if @recall(memory).is_uncovered { fail DigRefusal.already_known }
   if @digs_left() == 0 { fail DigRefusal.none_left }
   @dug.push(memory)
 }

@@ -165,12 +165,12 @@ test "the detective takes five cases, and none that is already solved" {
   var game = Game.new(1)
   for memory in 0..5 {
     game.dig(memory)
-    expect game.recall(memory).is_complete
+    expect game.recall(memory).is_uncovered
     expect game.dig(memory) fails :already_known
   }
 
   expect game.dig(5) fails :none_left
-  expect not game.recall(5).is_complete and game.episode == 1
+  expect not game.recall(5).is_uncovered and game.episode == 1
 }
 
 pub fn with_memories(game: Game, memories: [Memory]) -> Game {

@@ -309,7 +309,10 @@ fn Trial.check_rivals_turn(edit self, before: Game, move: Move, episode: Episode
 
 fn Trial.check_totals(self) {
   expect @season.lies_left() == 2 - @model.lied_about.size
-  for i, account in @model.accounts { expect @season.recall(i).is_complete == account.is_uncovered }
+  for i, account in @model.accounts {
+    expect @season.recall(i).is_uncovered == account.is_uncovered
+  }
+
   for relative in Relative.all {
     expect @season.standing(relative).trust == @model.trust[Int(relative)]
     expect @season.is_convinced(relative) == @model.is_convinced(relative)

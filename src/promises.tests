@@ -12,7 +12,7 @@ test "a memory is only called unspoken if nobody but its witnesses has it" (seed
     season = turn.before.season
     for i, memory in season.memories {
       var after_dig = copy season
-      if after_dig.digs_left() > 0 and not after_dig.recall(i).is_complete { after_dig.dig(i) }
+      if after_dig.digs_left() > 0 and not after_dig.recall(i).is_uncovered { after_dig.dig(i) }
 
       history = flattened(drawn((edit out) => screens.history(edit out, View.new(after_dig), i)))
       if history.contains("Nobody has ever") {

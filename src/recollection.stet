@@ -7,7 +7,7 @@ import ./trail { Passage }
 pub data Recollection {
   passages: List<Passage>,
   // Whether the years that the player was away are included. The rival's sources never are.
-  is_complete: Bool,
+  is_uncovered: Bool,
   // The unconvinced relatives who are known to be able to check it, and haven't heard it yet.
   audience: List<Relative>,
   // Each time that either claimant has put it to a relative.
@@ -37,30 +37,30 @@ pub fn Recollection.new(detail: Testimony, was_dug: Bool, unconvinced: [Relative
   claim every relative in result.audience { unconvinced.has(relative) }
   claim every passage in result.passages { passage.to != :claimant(:rival) }
   claim result.hearings == detail.hearings and result.lie == detail.lie
-  claim result.is_complete == is_uncovered(detail, was_dug)
-  claim result.passages == visible_part(detail.trail.passages, result.is_complete)
+  claim result.is_uncovered == is_uncovered(detail, was_dug)
+  claim result.passages == visible_part(detail.trail.passages, result.is_uncovered)
 
   // A relative who weighs a memory goes over its whole history out loud.
-  is_complete = was_dug
+  is_uncovered = was_dug
     or not detail.catches.is_empty()
     or detail.hearings.any(hearing => hearing.verdict is not :cannot_check)
-  passages = detail.trail.passages.filter(passage => is_known(passage, is_complete))
+  passages = detail.trail.passages.filter(passage => is_known(passage, is_uncovered))
   audience = unconvinced.filter(relative => {
     shows_a_source(passages, relative)
       and not detail.hearings.any(hearing => hearing.listener == relative)
   })
 
-  Recollection { passages, is_complete, audience, hearings: detail.hearings, lie: detail.lie }
+  Recollection { passages, is_uncovered, audience, hearings: detail.hearings, lie: detail.lie }
 }
 
 fn shows_a_source(passages: [Passage], relative: Relative) -> Bool {
   passages.any(passage => passage.to == :relative(relative) and passage.when is :year(_))
 }
 
-fn is_known(passage: Passage, is_complete: Bool) -> Bool {
+fn is_known(passage: Passage, is_uncovered: Bool) -> Bool {
   if passage.to == :claimant(:rival) { return false }
   match passage.when {
-    :year(year) => is_complete or year < past.vanishing_year
+    :year(year) => is_uncovered or year < past.vanishing_year
     :episode(_) => true
   }
 }
@@ -82,7 +82,7 @@ pub fn Recollection.is_known_to(self, relative: Relative) -> Bool {
 
 // Until the missing years are uncovered, anyone may have learned it in them.
 pub fn Recollection.might_be_known_to(self, relative: Relative) -> Bool {
-  not @is_complete or @is_known_to(relative)
+  not @is_uncovered or @is_known_to(relative)
 }
 
 // The rival has whatever he has said, and has read all that was published.
@@ -104,7 +104,7 @@ pub fn Recollection.forecast(self, listener: Relative) -> Forecast {
   if not @is_known_to(listener) {
     // If they could check it, hearing it or the lie would have uncovered how.
     has_heard_lie = @lie is some(lie) and lie.gathering.relatives.has(listener)
-    if @is_complete or earlier is not none or has_heard_lie {
+    if @is_uncovered or earlier is not none or has_heard_lie {
       return Forecast { verdict: :cannot_check, certainty: :sure }
     }
 
@@ -115,5 +115,5 @@ pub fn Recollection.forecast(self, listener: Relative) -> Forecast {
     return Forecast { verdict: :heard_before(hearing.scene), certainty: :sure }
   }
 
-  Forecast { verdict: best, certainty: if @is_complete { :sure } else { :may_have_more_ways } }
+  Forecast { verdict: best, certainty: if @is_uncovered { :sure } else { :may_have_more_ways } }
 }

@@ -14,12 +14,12 @@ fn leaky_detail() -> Testimony {
 
 test "at first the player knows only what happened before he left" {
   known = Recollection.new(leaky_detail(), was_dug: false, unconvinced: Relative.all)
-  expect not known.is_complete and known.audience == [:delphine] and known.best_points() == 3
+  expect not known.is_uncovered and known.audience == [:delphine] and known.best_points() == 3
 }
 
 test "digging shows the missing years, but not what the rival has" {
   known = Recollection.new(leaky_detail(), was_dug: true, unconvinced: Relative.all)
-  expect known.is_complete and known.audience == [:conrad, :delphine]
+  expect known.is_uncovered and known.audience == [:conrad, :delphine]
   expect known.best_points() == 2
   expect known.passages.last()?.to == :press(:tattler)
 }
@@ -28,11 +28,11 @@ test "only a relative who can check a memory reveals its history" {
   var detail = leaky_detail()
   _ = detail.say(Scene { episode: 1, speaker: :you, room: :crypt }, [:augusta], none)
   guessed = Recollection.new(detail, was_dug: false, unconvinced: Relative.all)
-  expect not guessed.is_complete and guessed.best_points() == 2
+  expect not guessed.is_uncovered and guessed.best_points() == 2
 
   _ = detail.say(Scene { episode: 1, speaker: :rival, room: :cellar }, [:delphine], none)
   known = Recollection.new(detail, was_dug: false, unconvinced: Relative.all)
-  expect known.is_complete and known.audience == [:conrad] and known.best_points() == 0
+  expect known.is_uncovered and known.audience == [:conrad] and known.best_points() == 0
 }
 
 fn forecast_of(detail: Testimony, was_dug: Bool, listener: Relative) -> (Verdict, Certainty) {

@@ -141,7 +141,7 @@ fn prospects(edit out: Page, view: View, relative: Relative) {
     if not known.could_move(relative) { continue }
     edit group = if known.best_points() < points_for(0) {
       leaked
-    } else if known.is_complete {
+    } else if known.is_uncovered {
       secrets
     } else {
       hopes
@@ -198,7 +198,7 @@ pub fn history(edit out: Page, view: View, index: Int) {
     out.paragraph("{capitalized(narrator.passage(passage))}.", label: "      - ")
   }
 
-  if not known.is_complete {
+  if not known.is_uncovered {
     out.line("      You don't know what became of it while you were away.")
   } else if later.is_empty() {
     // Whom the rival has paid is hidden, so no outsider can be vouched for.
@@ -264,6 +264,6 @@ fn names_with(relatives: [Relative], outsider: Outsider?) -> Text {
 }
 
 fn worth(known: Recollection) -> Text {
-  if known.is_complete and known.audience.is_empty() { return "(spent)" }
-  "(worth {known.best_points()}{if known.is_complete { "" } else { "?" }})"
+  if known.is_uncovered and known.audience.is_empty() { return "(spent)" }
+  "(worth {known.best_points()}{if known.is_uncovered { "" } else { "?" }})"
 }

@@ -26,7 +26,7 @@ fn appeal(season: Game, style: Style, gathering: Gathering, memory: Int) -> Int 
 
   var tenths = known.best_points() * 10
   if style == :hopeful { return tenths * listeners.size }
-  if not known.is_complete {
+  if not known.is_uncovered {
     tenths = max(tenths - known.audience.sum(each => risk(each)), tenths / 3)
   }
 
