@@ -1,6 +1,6 @@
 // Narrates what was said in an episode, or in a rehearsal.
 import ./cast { Claimant, Gathering, Holder }
-import ./game { Conversation, Episode, Reaction }
+import ./game { Conversation, Reaction, Transcript }
 import ./page { Page }
 import ./parts { part_of }
 import ./rehearsal { Outlook, Rehearsal }
@@ -19,22 +19,22 @@ const idle_rival: List<Text> = [
   "the other Dorian polishes a glass, and holds it against a wall. It leaves a ring.",
 ]
 
-pub fn narrate(edit out: Page, memories: [KnownMemory], number: Int, episode: Episode) {
-  if episode.yours is some(talk) {
+pub fn narrate(edit out: Page, memories: [KnownMemory], episode: Int, transcript: Transcript) {
+  if transcript.yours is some(talk) {
     out.paragraph("You find {company(talk.gathering)}.")
-    conversation(edit out, memories[talk.memory], number, :you, talk)
+    conversation(edit out, memories[talk.memory], episode, :you, talk)
   } else {
     out.paragraph("You gaze into the middle distance until the commercial.")
   }
 
   out.line()
-  if episode.rivals is some(talk) {
-    is_same_room = episode.yours?.gathering.room == talk.gathering.room
+  if transcript.rivals is some(talk) {
+    is_same_room = transcript.yours?.gathering.room == talk.gathering.room
     when = if is_same_room { "AS YOU LEAVE" } else { "MEANWHILE" }
     out.paragraph("{when}, the other Dorian corners {company(talk.gathering)}.")
-    conversation(edit out, memories[talk.memory], number, :rival, talk)
+    conversation(edit out, memories[talk.memory], episode, :rival, talk)
   } else {
-    out.paragraph("MEANWHILE, {idle_rival[number % idle_rival.size]}")
+    out.paragraph("MEANWHILE, {idle_rival[episode % idle_rival.size]}")
   }
 }
 

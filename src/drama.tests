@@ -28,13 +28,13 @@ fn blanche_on(ways: [Holder], speaker: Claimant, trust: Int) -> Text {
     reactions: [Reaction { listener: :blanche, response: :judged(verdict), standing }],
   }
 
-  episode = if speaker == :you {
-    Episode { yours: talk, rivals: none }
+  transcript = if speaker == :you {
+    Transcript { yours: talk, rivals: none }
   } else {
-    Episode { yours: none, rivals: talk }
+    Transcript { yours: none, rivals: talk }
   }
 
-  flattened(drawn((edit out) => narrate(edit out, [memory], 1, episode)))
+  flattened(drawn((edit out) => narrate(edit out, [memory], 1, transcript)))
 }
 
 test "a doubtful relative names the way out" {

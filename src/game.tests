@@ -30,7 +30,7 @@ pub fn game_with(memories: [Memory]) -> Game {
 }
 
 // Tells a memory in an episode in which only these relatives are about, all in one room.
-fn Game.tell_only(edit self, relatives: [Relative], memory: Int) -> Episode {
+fn Game.tell_only(edit self, relatives: [Relative], memory: Int) -> Transcript {
   @gatherings = [Gathering { room: :library, relatives: copy relatives, bystander: none }]
   @play(:tell(relatives[0], memory))
 }
@@ -218,14 +218,14 @@ pub fn secret_of(relatives: [Relative]) -> Memory {
 
 // Lies about a memory to Blanche, with Sven in earshot and these relatives together in another
 // room.
-pub fn plant_for(edit game: Game, relatives: [Relative], memory: Int) -> Episode {
+pub fn plant_for(edit game: Game, relatives: [Relative], memory: Int) -> Transcript {
   game.gatherings = [
     Gathering { room: :crypt, relatives: [:blanche], bystander: :chauffeur },
     Gathering { room: :library, relatives: copy relatives, bystander: none },
   ]
-  episode = game.play(:plant(:blanche, memory))
+  transcript = game.play(:plant(:blanche, memory))
   expect game.memories[memory].testimony.lie_informer is not none
-  episode
+  transcript
 }
 
 test "a lie reaches the rival with just the luck that a secret would" (seed: u32) {

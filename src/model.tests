@@ -1,7 +1,7 @@
 // Whole seasons, compared with a plain model of the rules.
 import random
 import ./cast { Claimant, Gathering, Holder, Relative }
-import ./game { Conversation, Episode, Game, Move, Reaction }
+import ./game { Conversation, Game, Move, Reaction, Transcript }
 import ./lie_rules { LieRefusal }
 import ./stand_ins { choose_move }
 
@@ -188,10 +188,10 @@ fn check_leaks(before: Game, after: Game, yours: Conversation?) {
   }
 }
 
-fn Model.follow_usual_move(edit self, before: Game, season: Game, episode: Episode) {
+fn Model.follow_usual_move(edit self, before: Game, season: Game, transcript: Transcript) {
   trust_after_his_best = @trust.sum() - @best_takings(season, before.gatherings)
-  expect (episode.rivals is none) == (trust_after_his_best == @trust.sum())
-  if episode.rivals is some(talk) {
+  expect (transcript.rivals is none) == (trust_after_his_best == @trust.sum())
+  if transcript.rivals is some(talk) {
     expect not talk.is_lie
     @follow(before.episode, :rival, talk)
     expect @trust.sum() == trust_after_his_best
@@ -274,10 +274,10 @@ fn Trial.check_if_refused(edit self, move: Move) -> Bool {
 
 fn Trial.check_episode(edit self, move: Move) {
   before = @season
-  episode = @season.play(move)
-  check_leaks(before, @season, episode.yours)
-  @check_your_turn(before, move, episode.yours)
-  @check_rivals_turn(before, move, episode)
+  transcript = @season.play(move)
+  check_leaks(before, @season, transcript.yours)
+  @check_your_turn(before, move, transcript.yours)
+  @check_rivals_turn(before, move, transcript)
   @check_totals()
 }
 
@@ -294,17 +294,17 @@ fn Trial.check_your_turn(edit self, before: Game, move: Move, yours: Conversatio
   @reactions.extend(talk.reactions)
 }
 
-fn Trial.check_rivals_turn(edit self, before: Game, move: Move, episode: Episode) {
-  if @model.trap(@season, before.gatherings, episode.yours) is some(room) {
-    talk = episode.rivals else panic("he should have fallen for it")
+fn Trial.check_rivals_turn(edit self, before: Game, move: Move, transcript: Transcript) {
+  if @model.trap(@season, before.gatherings, transcript.yours) is some(room) {
+    talk = transcript.rivals else panic("he should have fallen for it")
     expect talk.is_lie and talk.gathering == room
     expect move is :plant(_, memory) and talk.memory == memory
     @model.follow(before.episode, :rival, talk)
   } else {
-    @model.follow_usual_move(before, @season, episode)
+    @model.follow_usual_move(before, @season, transcript)
   }
 
-  if episode.rivals is some(talk) { @reactions.extend(talk.reactions) }
+  if transcript.rivals is some(talk) { @reactions.extend(talk.reactions) }
 }
 
 fn Trial.check_totals(self) {

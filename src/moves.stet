@@ -23,12 +23,13 @@ pub data Conversation {
   reactions: List<Reaction>,
 }
 
-pub data Episode { yours: Conversation?, rivals: Conversation? }
+// What was said in one episode.
+pub data Transcript { yours: Conversation?, rivals: Conversation? }
 
 pub type AlreadyConvinced { pub relative: Relative }
 
 // Plays one episode: the player's move, and then the rival's.
-pub fn Game.play(edit self, move: Move) -> Episode {
+pub fn Game.play(edit self, move: Move) -> Transcript {
   require @ending() is none
   require if move is :tell(_, memory) | :plant(_, memory) { 0 <= memory < @memories.size }
   proved require if move is :plant(_, _) {
@@ -74,7 +75,7 @@ pub fn Game.play(edit self, move: Move) -> Episode {
   rivals = @play_rival(move)
   @episode += 1
   @gather()
-  Episode { yours, rivals }
+  Transcript { yours, rivals }
 }
 
 fn Game.gathering_of(self, listener: Relative) -> Gathering {

@@ -25,8 +25,8 @@ test "a memory is only called unspoken if nobody but its witnesses has it" (seed
 // Makes the move on a copy of the season, and returns what it earns from this relative.
 fn earnings(season: Game, relative: Relative, memory: Int) -> Int {
   var trial = copy season
-  episode = trial.play(:tell(relative, memory)) catch _ { return 0 }
-  talk = episode.yours else panic("the player has spoken")
+  transcript = trial.play(:tell(relative, memory)) catch _ { return 0 }
+  talk = transcript.yours else panic("the player has spoken")
   reaction =
     talk.reactions.first_where(each => each.listener == relative) else panic("they were asked")
   :judged(verdict) = reaction.response else panic("the truth gets a verdict")

@@ -117,10 +117,10 @@ fn Session.dig(edit self, memory: Int, edit out: Page) {
 }
 
 fn Session.play(edit self, move: Move, edit out: Page) {
-  number = @season.episode
+  episode = @season.episode
 
   // allow(slow-guard): it adds up five relatives' trust, once an episode.
-  episode = @season.play(move) catch refusal {
+  transcript = @season.play(move) catch refusal {
     out.paragraph(match refusal {
       AlreadyConvinced(asked) => already_convinced(asked.relative)
       LieRefusal(reason) => reason_not_to_lie(reason)
@@ -129,7 +129,7 @@ fn Session.play(edit self, move: Move, edit out: Page) {
     return
   }
 
-  drama.narrate(edit out, View.new(@season).memories, number, episode)
+  drama.narrate(edit out, View.new(@season).memories, episode, transcript)
   out.line()
   if @season.ending() is some(ending) {
     finale.narrate(edit out, @season, ending)

@@ -68,9 +68,9 @@ pub fn comes_true(season: Game, asked: Relative, memory: Int) -> ProofOnly<Bool>
 
   rehearsed = rehearse(View.new(season), asked, memory)
   var later = season
-  episode = later.play(:tell(asked, memory)) catch _ { return proof_only(rehearsed is none) }
+  transcript = later.play(:tell(asked, memory)) catch _ { return proof_only(rehearsed is none) }
   trial = rehearsed else return proof_only(false)
-  talk = episode.yours else return proof_only(false)
+  talk = transcript.yours else return proof_only(false)
   prove every i, outlook in trial.outlooks { lives_up_to(talk.reactions[i], outlook) } by {
     forecast_holds(
       season.memories[memory].testimony,
