@@ -1,5 +1,6 @@
 // What the player can look at between episodes.
 import ./cast { Outsider, Relative }
+import ./commands { Verb }
 import ./game
 import ./page { Page }
 import ./parts { part_of }
@@ -37,27 +38,31 @@ pub fn opening(edit out: Page, seed: u32) {
     """)
 }
 
-const command_help: List<(Text, Text)> = [
-  ("tell NAME N", "Offer memory N to a relative and all who are with them. Takes the episode."),
-  ("plant NAME N", "Tell them a false version of memory N instead. Takes the episode."),
-  ("rehearse NAME N", "See what to expect from \"tell NAME N\". Takes no time, and nobody hears."),
-  ("wait", "Let the episode pass."),
+// The help has its own order, since that of Verb decides what a shortened word means.
+const command_help: List<(Verb, Text)> = [
+  (:tell, "Offer memory N to a relative and all who are with them. Takes the episode."),
+  (:plant, "Tell them a false version of memory N instead. Takes the episode."),
+  (:rehearse, "See what to expect from \"tell NAME N\". Takes no time, and nobody hears."),
+  (:wait, "Let the episode pass."),
   (
-    "dig N",
+    :dig,
     """
       Have your detective find where memory N went while you were away. He takes
       {game.dig_allowance} cases, and no time.
       """,
   ),
-  ("recall N", "Go over where memory N has been, as far as you know."),
-  ("memories [NAME]", "List your memories, or those that could move one relative."),
-  ("family", "Remember who can keep a secret."),
-  ("look", "See who is where."),
-  ("quit", "Leave the show for good. Type it in full."),
+  (:recall, "Go over where memory N has been, as far as you know."),
+  (:memories, "List your memories, or those that could move one relative."),
+  (:family, "Remember who can keep a secret."),
+  (:look, "See who is where."),
+  (:quit, "Leave the show for good. Type it in full."),
 ]
 
 pub fn help(edit out: Page) {
-  for (usage, meaning) in command_help { out.paragraph(meaning, label: "  " + usage.pad_end(17)) }
+  for (verb, meaning) in command_help {
+    out.paragraph(meaning, label: "  " + verb.usage.pad_end(17))
+  }
+
   out.paragraph("Other words can be shortened, so \"t a 3\" tells Augusta memory 3.", label: "  ")
   out.line()
   out.paragraph("""
