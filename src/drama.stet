@@ -8,7 +8,7 @@ import ./testimony { Verdict }
 import ./trail { Passage }
 import ./trust { lie_penalty }
 import ./view { KnownMemory }
-import ./wording { Voice, capitalized, names_of, signed }
+import ./wording { Voice, capitalized, names_of, setting_of, signed }
 
 // A relative names this many ways out, and only counts the rest.
 const ways_named = 3
@@ -39,9 +39,7 @@ pub fn narrate(edit out: Page, memories: [KnownMemory], episode: Int, transcript
 }
 
 fn company(gathering: Gathering) -> Text {
-  var text = "{names_of(gathering.relatives)} {gathering.room.place}"
-  if gathering.bystander is some(outsider) { text.add(", with {outsider.title} in earshot") }
-  text
+  "{names_of(gathering.relatives)} {setting_of(gathering)}"
 }
 
 fn conversation(

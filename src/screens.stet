@@ -9,7 +9,7 @@ import ./recollection { Recollection }
 import ./testimony { Lie, points_for }
 import ./trust { lie_penalty, trust_needed }
 import ./view { View }
-import ./wording { capitalized, listed, names_of, narrator }
+import ./wording { capitalized, listed, names_of, narrator, setting_of }
 
 pub fn opening(edit out: Page, seed: u32) {
   out.line("PROVE THAT IT'S YOU (season {seed})")
@@ -118,13 +118,7 @@ pub fn help(edit out: Page) {
 pub fn house(edit out: Page, view: View) {
   out.line("=== EPISODE {view.episode} OF {game.last_episode} ".pad_end(page.width, '='))
   for gathering in view.gatherings {
-    earshot = if gathering.bystander is some(outsider) {
-      ", with {outsider.title} in earshot"
-    } else {
-      ""
-    }
-
-    out.line("{capitalized(gathering.room.place)}{earshot}:")
+    out.line("{capitalized(setting_of(gathering))}:")
     for relative in gathering.relatives { prospects(edit out, view, relative) }
   }
 

@@ -1,5 +1,5 @@
 // Puts the record into English, as the narrator or a relative would say it.
-import ./cast { Claimant, Holder, Relative }
+import ./cast { Claimant, Gathering, Holder, Relative }
 import ./trail { Passage, When }
 
 // Who is "I" and who is "you".
@@ -80,6 +80,12 @@ pub fn listed(names: [Text]) -> Text {
 
 pub fn names_of(relatives: [Relative]) -> Text {
   listed(relatives.map(relative => "{relative.title}"))
+}
+
+// Returns a phrase such as "in the library, with Sven in earshot".
+pub fn setting_of(gathering: Gathering) -> Text {
+  outsider = gathering.bystander else return gathering.room.place
+  "{gathering.room.place}, with {outsider.title} in earshot"
 }
 
 pub fn signed(number: Int) -> Text {
