@@ -9,21 +9,21 @@ pub fn narrate(edit out: Page, season: Game, ending: Ending) {
   // This shows what was hidden, so it has to wait until the season is over.
   proved require season.ending() == ending
 
+  convinced = season.convinced()
   out.line("=== THE READING OF THE WILL ".pad_end(page.width, '='))
-  out.paragraph(outcome(season, ending))
+  out.paragraph(outcome(ending, convinced))
   out.line()
   reveal_sources(edit out, season)
   out.line()
-  convinced = Relative.all.count(relative => season.is_convinced(relative))
   result = if ending == :embraced { "You have won" } else { "You have lost" }
   out.line(
-    "{result}, with {convinced} of {Relative.all.size} convinced after {(season.episode - 1).with_noun("episode", "episodes")}."
+    "{result}, with {convinced.size} of {Relative.all.size} convinced after {(season.episode - 1).with_noun("episode", "episodes")}."
   )
 }
 
-fn outcome(season: Game, ending: Ending) -> Text {
-  believers = names_of(Relative.all.filter(relative => season.is_convinced(relative)))
-  doubters = names_of(season.unconvinced())
+fn outcome(ending: Ending, convinced: [Relative]) -> Text {
+  believers = names_of(convinced)
+  doubters = names_of(Relative.all.filter(relative => not convinced.has(relative)))
   match ending {
     :embraced => """
       The lawyer asks which of you is Dorian Vale, and five fingers point at you. The other Dorian

@@ -114,6 +114,10 @@ pub fn Game.is_convinced(self, relative: Relative) -> Bool {
   @standing(relative).is_convinced()
 }
 
+pub fn Game.convinced(self) -> List<Relative> {
+  Relative.all.filter(relative => @is_convinced(relative))
+}
+
 pub fn Game.unconvinced(self) -> List<Relative> {
   claim result == doubters(@memories)
 
@@ -125,7 +129,7 @@ pub fn Game.ending(self) -> Ending? {
   claim (result == :embraced) == every relative: Relative { believes(@memories, relative) }
   claim if result != :embraced { (result is none) == (@episode <= 12) }
 
-  convinced = Relative.all.count(relative => @is_convinced(relative))
+  convinced = @convinced().size
   if convinced == Relative.all.size { return :embraced }
   if @episode <= last_episode { return none }
   if convinced * 2 > Relative.all.size { :divided } else { :cast_out }
