@@ -129,10 +129,10 @@ pub fn Game.ending(self) -> Ending? {
   claim (result == :embraced) == every relative: Relative { believes(@memories, relative) }
   claim if result != :embraced { (result is none) == (@episode <= 12) }
 
-  convinced = @convinced().size
-  if convinced == Relative.all.size { return :embraced }
+  // This is asked for every line that's typed, so it builds no list until the season is over.
+  if Relative.all.all(relative => @is_convinced(relative)) { return :embraced }
   if @episode <= last_episode { return none }
-  if convinced * 2 > Relative.all.size { :divided } else { :cast_out }
+  if @convinced().size * 2 > Relative.all.size { :divided } else { :cast_out }
 }
 
 pub fn Game.recall(self, memory: Int) -> Recollection {
