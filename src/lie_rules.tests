@@ -81,7 +81,7 @@ test "a lie that is only hopeless for a hidden reason is accepted" {
   expect ask(edit show, "plant blanche 18").contains("[lie 18, ")
 }
 
-test "while its history is hidden, a lie is accepted even if the player can rule out every catcher" {
+test "a lie with a hidden history is accepted even if the player can rule out every catcher" {
   var show = season_after(["plant blanche 19"])
   for relative in [Relative.augusta, :everett] {
     expect show.season.standing(relative).has_caught_rival

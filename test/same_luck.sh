@@ -1,7 +1,8 @@
 #!/bin/sh
 # The same seed and moves go on giving the same season. The checksum covers every room, speech,
-# tally, dig and ending of 100 seasons in which nobody lies, and leaves out the opening and the count
-# of lies. If you mean to change the output, compare the old with the new before you take a new one.
+# tally, dig and ending of 100 seasons in which nobody lies, and leaves out the opening and the
+# count of lies. If you mean to change the output, compare the old with the new before you take a
+# new checksum.
 set -eu
 
 moves() {
