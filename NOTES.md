@@ -27,11 +27,9 @@
 These are the rules that neither SPEC.md nor README.md gives.
 
 Memories:
-- The player knows a memory's history up to 1967. The rest is uncovered by a dig, or once either
-  claimant has put the memory to a relative who can check it.
-- The relatives know the whole record, apart from what the rival has learned. One who doubts a memory
-  names the three oldest ways out and counts any others, and one who can't check it says so and
-  names none.
+- The relatives know the whole record, apart from what the rival has learned. One who doubts a
+  memory names the three oldest ways out and counts any others, and one who can't check it says so
+  and names none.
 - Everyone in a room judges a memory before that telling counts as a way out. An outsider in earshot
   then becomes a further one. A memory may leak even if nobody there can check it.
 - A dig is refused if the history is already uncovered. It can't show whom the rival has paid, so if
@@ -42,7 +40,7 @@ Memories:
 
 The rival:
 - He begins with all that was published, all that one outsider knows, and one relative's papers.
-  After that he learns only from those who hear the player.
+  That is his homework. After that he learns only from those who hear the player.
 - The chance that a hearer tells him is 5% for Augusta, 20% for Delphine, 35% for Everett, 50% for
   Conrad, 70% for an outsider and 80% for Blanche.
 
@@ -56,6 +54,7 @@ Lies:
 - `recall` shows a lie and who heard the player tell it, but never whether it reached the rival.
 
 Rehearsals:
+- A rehearsal is refused just when telling the memory would be.
 - A tally is also exact, though the history is hidden, if the relative has already shown that they
   can't check the memory, on hearing it or the lie about it.
 - A range runs from 0 to the most that the known history allows. Its reason is "may not know it"
@@ -69,8 +68,8 @@ The story:
   that, in which the player is elsewhere.
 - A relative who has caught the rival gives the same answer to all that he says later, whether it's
   true or false, and whether or not they can check it.
-- Stock lines may exaggerate. But Augusta doesn't say how long she has known a secret, Conrad doesn't
-  call what he can't check news, and a silent rival isn't said to have had nothing so far.
+- Stock lines may exaggerate. But Augusta doesn't say how long she has known a secret, Conrad
+  doesn't call what he can't check news, and a silent rival isn't said to have had nothing so far.
 
 The end:
 - A season that can no longer be won plays on, since a warning would give away what's hidden.

@@ -1,5 +1,5 @@
 // Makes seasons that differ only in what's hidden from the player. It follows the words of
-// NOTES.md, and doesn't ask the game what's hidden.
+// README.md, and doesn't ask the game what's hidden.
 import random { Rng }
 import ./cast { Holder, Outsider, Publication, Relative }
 import ./game { Game }
