@@ -32,6 +32,8 @@ fn play(seed: u32) {
     line = input.read_line() else return
     var out = Page.new()
     out.line()
+
+    // allow(slow-guard): it adds up at most five relatives' trust, once a line.
     show.respond(line.utf8_lossy(), edit out)
     print(out)
   }
